@@ -1,0 +1,47 @@
+// The height map, and the way that water leaves each square.
+import ./compass { Direction }
+import ./square { Square }
+
+pub type Height = Int where it >= 0
+
+pub data Terrain { width: Size, rows: List<List<Height>> }
+  where width > 0 and rows.size > 0, every row in rows { row.size == width }
+
+// Water only crosses the sides of a square. If two are equally low, it takes the earlier of these.
+const sides: [Direction; 4] = [:n, :e, :s, :w]
+
+pub fn Terrain.has(self, square: Square) -> Bool {
+  0 <= square.column < @width and 0 <= square.row < @rows.size
+}
+
+pub fn Terrain.height(self, square: Square) -> Height {
+  require @has(square)
+
+  @rows[square.row][square.column]
+}
+
+// Returns the way to the lowest neighbor, or none if no neighbor is lower than this square.
+pub fn Terrain.downhill(self, from: Square) -> Direction? {
+  require @has(from)
+  claim if result is some(way) {
+    to = from.step(way)
+    from.touches(to) and @has(to) and @height(to) < @height(from)
+  }
+
+  claim every other: Square {
+    if from.touches(other) and @has(other) {
+      @height(other) >= @height(if result is some(way) { from.step(way) } else { from })
+    }
+  }
+
+  var steepest: Direction? = none, lowest = @height(from)
+  for side in sides {
+    neighbor = from.step(side)
+    if @has(neighbor) and @height(neighbor) < lowest {
+      steepest = side
+      lowest = @height(neighbor)
+    }
+  }
+
+  steepest
+}
