@@ -20,6 +20,27 @@ pub fn Terrain.height(self, square: Square) -> Height {
   @rows[square.row][square.column]
 }
 
+// Every square, row by row.
+pub fn Terrain.squares(self) -> List<Square> {
+  var squares = List<Square>()
+  for row in 0..@rows.size {
+    for column in 0..@width { squares.push(Square { column, row }) }
+  }
+
+  squares
+}
+
+// The squares in a straight line from `start` to the edge of the map.
+pub fn Terrain.line(self, start: Square, toward: Direction) -> List<Square> {
+  var squares = List<Square>(), square = start
+  while @has(square) {
+    squares.push(square)
+    square = square.step(toward)
+  }
+
+  squares
+}
+
 // Returns the way to the lowest neighbor, or none if no neighbor is lower than this square.
 pub fn Terrain.downhill(self, from: Square) -> Direction? {
   require @has(from)

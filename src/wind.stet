@@ -1,0 +1,109 @@
+// One wind blowing over the whole map.
+import ./compass { Direction }
+import ./lane { Drops, Percent }
+import ./square { Square }
+import ./terrain { Height, Terrain }
+
+// A wind brings `drops` into each lane, in a layer of mist between two heights.
+pub data Wind { from: Direction, drops: Drops, low: Height, high: Height } where low <= high
+
+// Where each net stands, and the way that it faces.
+pub type Nets = Map<Square, Direction>
+
+pub table Angle | grip: Percent | words: Str {
+  head_on       | 60            | "head-on"
+  slanting      | 40            | "at a slant"
+  edge_on       | 0             | "edge-on"
+}
+
+pub data Crossing { square: Square, arrived: Drops, caught: Drops }
+pub data Robbery { robber: Square, victim: Square, drops: Int }
+
+// All that a wind did. There's a crossing for each square of the map.
+pub data Gust { came_in: Int, drifted: Int, crossings: List<Crossing>, robberies: List<Robbery> }
+
+// A net works from either side, so facing away from the wind is as good as facing it.
+pub fn Wind.angle(self, facing: Direction) -> Angle {
+  claim (result == :head_on) == (facing == @from or facing == @from.opposite())
+  claim (result == :edge_on)
+    == (facing.column_step * @from.column_step + facing.row_step * @from.row_step == 0)
+
+  match (Int(facing) - Int(@from)).floor_mod(4) {
+    0 => :head_on
+    2 => :edge_on
+    else => :slanting
+  }
+}
+
+pub fn Wind.wets(self, height: Height) -> Bool { @low <= height <= @high }
+
+fn Wind.grip(self, terrain: Terrain, nets: Nets, square: Square) -> Percent {
+  facing = nets.get(square) else return 0
+  if @wets(terrain.height(square)) { @angle(facing).grip } else { 0 }
+}
+
+// The straight lines along which the mist crosses the map, each from its upwind end.
+fn Wind.lanes(self, terrain: Terrain) -> List<List<Square>> {
+  terrain.squares()
+    .filter(square => not terrain.has(square.step(@from)))
+    .map(entry => terrain.line(entry, @from.opposite()))
+}
+
+pub fn Gust.caught(self) -> Int { @crossings.sum(crossing => crossing.caught) }
+
+pub fn Wind.blow(self, terrain: Terrain, nets: Nets) -> Gust {
+  claim result.caught() + result.drifted == result.came_in
+  claim result.came_in == @lanes(terrain).size * @drops
+  claim every crossing in result.crossings { nets.has(crossing.square) or crossing.caught == 0 }
+
+  lanes = @lanes(terrain)
+  var crossings = List<Crossing>(), robberies = List<Robbery>(), drifted = 0
+  for done, squares in lanes {
+    invariant crossings.sum(crossing => crossing.caught) + drifted == done * @drops
+    invariant every crossing in crossings { nets.has(crossing.square) or crossing.caught == 0 }
+
+    grips = squares.map(square => @grip(terrain, nets, square))
+    sifting = lane.sift(@drops, grips)
+    crossings.append(crossings_of(squares, sifting.passages))
+    robberies.append(robberies_in(squares, @drops, grips))
+    drifted += sifting.drifted
+  }
+
+  Gust { came_in: lanes.size * @drops, drifted, crossings, robberies }
+}
+
+fn crossings_of(squares: [Square], passages: [lane.Passage]) -> List<Crossing> {
+  require squares.size == passages.size
+  claim result.sum(crossing => crossing.caught) == passages.sum(passage => passage.caught)
+  claim result.size == squares.size
+  claim every at, crossing in result {
+    crossing.square == squares[at] and crossing.caught == passages[at].caught
+  }
+
+  var crossings = List<Crossing>()
+  for at, passage in passages {
+    crossings.push(Crossing {
+      square: squares[at],
+      arrived: passage.arrived,
+      caught: passage.caught,
+    })
+  }
+
+  crossings
+}
+
+fn robberies_in(squares: [Square], drops: Drops, grips: [Percent]) -> List<Robbery> {
+  var robberies = List<Robbery>()
+  for at, grip in grips {
+    if grip == 0 { continue }
+    for theft in lane.thefts_by(drops, grips, at) {
+      robberies.push(Robbery {
+        robber: squares[at],
+        victim: squares[theft.victim],
+        drops: theft.drops,
+      })
+    }
+  }
+
+  robberies
+}
