@@ -1,4 +1,4 @@
-fn at(name: Str) -> Square { Square.parse(name) else panic("not a square") }
+import ./samples { at, nets_at }
 
 fn plateau(width: Size, depth: Size) -> Terrain {
   Terrain { width, rows: List.filled(depth, List.filled(width, Height(5))) }
@@ -6,7 +6,7 @@ fn plateau(width: Size, depth: Size) -> Terrain {
 
 fn blow(from: Direction, nets: [(Str, Direction)], low: Height = 0, high: Height = 9) -> Gust {
   wind = Wind { from, drops: 100, low, high }
-  wind.blow(plateau(4, 3), Map.of(nets, ((name, facing)) => (at(name), facing)))
+  wind.blow(plateau(4, 3), nets_at(nets))
 }
 
 test "the lanes cover each square once, on a map of any shape" {

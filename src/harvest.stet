@@ -1,0 +1,63 @@
+// What a layout brings the village in each wind, and whether that wins.
+import ./puzzle { Puzzle }
+import ./wind { Gust, Nets, Wind }
+
+// What one wind brought. `filled` has the drops in each cistern, in the puzzle's order.
+pub data Harvest { gust: Gust, filled: List<Int>, soaked: Int }
+
+// There's a harvest for each wind, in the puzzle's order.
+pub data Verdict { harvests: List<Harvest>, is_win: Bool }
+
+pub fn gather(puzzle: Puzzle, wind: Wind, nets: Nets) -> Harvest {
+  claim result.filled.size == puzzle.cisterns.size
+  claim result.filled.sum() + result.soaked == result.gust.caught()
+  claim result.filled.sum() + result.soaked + result.gust.drifted == result.gust.came_in
+  claim if nets.is_empty() {
+    every drops in result.filled { drops == 0 }
+  }
+
+  gust = wind.blow(puzzle.terrain, nets)
+  var filled = List.filled(puzzle.cisterns.size, 0), soaked = 0
+  for done, crossing in gust.crossings {
+    invariant filled.size == puzzle.cisterns.size
+    invariant filled.sum() + soaked == gust.crossings[..done].sum(each => each.caught)
+    invariant if nets.is_empty() {
+      every drops in filled { drops == 0 }
+    }
+
+    if crossing.caught == 0 { continue }
+    match puzzle.course(crossing.square).cistern {
+      some(cistern) => filled[cistern] += crossing.caught
+      none => soaked += crossing.caught
+    }
+  }
+
+  Harvest { gust, filled, soaked }
+}
+
+// How many more drops the cistern at this position needs.
+pub fn Harvest.shortfall(self, puzzle: Puzzle, cistern: Size) -> Int {
+  max(puzzle.cisterns[cistern].share - @filled[cistern], 0)
+}
+
+fn Harvest.is_enough(self, puzzle: Puzzle) -> Bool {
+  for cistern in 0..puzzle.cisterns.size {
+    if @shortfall(puzzle, cistern) > 0 { return false }
+  }
+
+  true
+}
+
+pub fn judge(puzzle: Puzzle, nets: Nets) -> Verdict {
+  claim result.harvests.size == puzzle.winds.size
+  claim every at, wind in puzzle.winds { result.harvests[at] == gather(puzzle, wind, nets) }
+  claim result.is_win == every harvest in result.harvests {
+    every at, cistern in puzzle.cisterns { harvest.filled[at] >= cistern.share }
+  }
+
+  // The village is never said to drink from a bare mountain.
+  claim if nets.is_empty() { not result.is_win }
+
+  harvests = puzzle.winds.map(wind => gather(puzzle, wind, nets))
+  Verdict { harvests, is_win: harvests.all(harvest => harvest.is_enough(puzzle)) }
+}

@@ -1,0 +1,64 @@
+// All that the player is given, and the course that water takes across it.
+import ./square { Square }
+import ./terrain { Terrain }
+import ./wind { Nets, Wind }
+
+pub type Count = Int where it >= 1
+
+// A cistern needs `share` drops in each wind.
+pub data Cistern { name: Text, square: Square, share: Count }
+
+pub data Puzzle {
+  title: Text = "",
+  story: List<Text> = [],
+  terrain: Terrain,
+  cisterns: List<Cistern>,
+  winds: List<Wind>,
+  net_count: Count,
+  answer: Nets = Map(),  // A winning layout to take hints from, if the author gave one.
+} where cisterns.size > 0, winds.size > 0
+
+// The squares that water runs through, and the position of the cistern that it ends in. With no
+// cistern, it soaks into the last square.
+pub data Course { squares: List<Square>, cistern: Size? }
+
+pub fn Puzzle.cistern_at(self, square: Square) -> Size? {
+  @cisterns.find_where(cistern => cistern.square == square)
+}
+
+pub spec fn runs_downhill(terrain: Terrain, squares: [Square]) -> Bool {
+  (every square in squares { terrain.has(square) }) and every at in 1..squares.size {
+    squares[at - 1].touches(squares[at])
+      and terrain.height(squares[at]) < terrain.height(squares[at - 1])
+  }
+}
+
+pub fn Puzzle.course(self, from: Square) -> Course {
+  require @terrain.has(from)
+  claim terminates
+  claim result.squares.first() == from and runs_downhill(@terrain, result.squares)
+
+  // It stops at the first cistern that it meets, and otherwise only where it can't go down.
+  claim every at in 0..result.squares.size - 1 { @cistern_at(result.squares[at]) is none }
+  claim result.squares.last() is some(end)
+    and result.cistern == @cistern_at(end)
+    and (result.cistern is not none or @terrain.downhill(end) is none)
+
+  // No cistern is ever filled from ground that's below it.
+  claim if result.cistern is some(filled) {
+    @terrain.height(@cisterns[filled].square) <= @terrain.height(from)
+  }
+
+  var squares: List<Square> = [from], here = from
+  loop {
+    invariant squares.first() == from and squares.last() == here
+    invariant runs_downhill(@terrain, squares) and @terrain.height(here) <= @terrain.height(from)
+    invariant every at in 0..squares.size - 1 { @cistern_at(squares[at]) is none }
+    decreases @terrain.height(here)
+
+    if @cistern_at(here) is some(cistern) { return Course { squares, cistern } }
+    way = @terrain.downhill(here) else return Course { squares, cistern: none }
+    here = here.step(way)
+    squares.push(here)
+  }
+}

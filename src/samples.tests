@@ -1,0 +1,29 @@
+// Helpers for the tests of several modules.
+import ./compass { Direction }
+import ./puzzle { Cistern, Puzzle }
+import ./square { Square }
+import ./terrain { Terrain }
+import ./wind { Nets, Wind }
+
+pub fn at(name: Str) -> Square { Square.parse(name) else panic("not a square") }
+
+pub fn nets_at(nets: [(Str, Direction)]) -> Nets {
+  Map.of(nets, ((name, facing)) => (at(name), facing))
+}
+
+// Columns a and b drain to the Well, and column c to the Goats. Column d ends in a hollow.
+pub fn hillside() -> Puzzle {
+  Puzzle {
+    title: "Hillside",
+    terrain: Terrain { width: 4, rows: [[7, 8, 8, 8], [5, 6, 6, 6], [1, 3, 2, 1]] },
+    cisterns: [
+      Cistern { name: "Well", square: at("a3"), share: 40 },
+      Cistern { name: "Goats", square: at("c3"), share: 40 },
+    ],
+    winds: [
+      Wind { from: :w, drops: 100, low: 5, high: 9 },
+      Wind { from: :n, drops: 100, low: 6, high: 9 },
+    ],
+    net_count: 2,
+  }
+}
