@@ -6,7 +6,10 @@ import ./wind { Nets, Wind }
 pub type Count = Int where it >= 1
 
 // A cistern needs `share` drops in each wind.
-pub data Cistern { name: Text, square: Square, share: Count }
+pub data Cistern { name: Text, square: Square, share: Count } where not name.is_empty()
+
+// The letter that stands for the cistern on the map.
+pub fn Cistern.initial(self) -> Char { @name.char_list()[0] }
 
 pub data Puzzle {
   title: Text = "",

@@ -27,3 +27,15 @@ pub fn hillside() -> Puzzle {
     net_count: 2,
   }
 }
+
+pub const hillside_file = """
+  title Hillside
+  nets 2
+  wind W 100 heights 5 to 9
+  wind N 100 heights 6 to 9
+  cistern Well a3 needs 40
+  cistern Goats c3 needs 40
+  7 8 8 8
+  5 6 6 6
+  1 3 2 1
+  """

@@ -1,0 +1,147 @@
+// Reads a puzzle from text, in the format that README.md describes.
+import unicode
+import ./board { Board }
+import ./compass { Direction }
+import ./harvest
+import ./lane { Drops }
+import ./puzzle { Cistern, Count, Puzzle }
+import ./square { Square }
+import ./terrain { Height, Terrain }
+import ./wind { Wind }
+
+// A mistake in the file. It has no line number if it's about the file as a whole.
+pub data Mistake { line_number: Int? = none, message: Text }
+
+// What has been read so far. Lines can come in any order, so squares are only checked at the end.
+type Draft {
+  title: Text = "Untitled",
+  story: List<Text> = [],
+  rows: List<List<Height>> = [],
+  cisterns: List<Cistern> = [],
+  winds: List<Wind> = [],
+  net_count: Count? = none,
+  answer: List<(Square, Direction)> = [],
+}
+
+pub fn parse(text: Str) -> Puzzle {
+  var draft = Draft {}
+  for index, line in text.trim_prefix("\u{feff}").lines() {
+    draft.add(line.trim()) catch found { fail Mistake { ..found, line_number: index + 1 } }
+  }
+
+  draft.finish()
+}
+
+fn Draft.add(edit self, line: Str) {
+  if line.is_empty() or line.starts_with("#") { return }
+  if line[0].is_digit() { return @add_row(line) }
+
+  match line.words().list() {
+    ["title", _, ..] => @title = line.trim_prefix("title").trim()
+    ["story", ..] => @story.push(line.trim_prefix("story").trim())
+    ["nets", count] => {
+      if @net_count is not none { fail mistake("the number of nets was already given") }
+      @net_count = read_count(count)
+    }
+    ["wind", from, drops, "heights", low, "to", high] => @add_wind(from, drops, low, high)
+    ["cistern", name, square, "needs", share] => @add_cistern(name, square, share)
+    ["answer", square, facing] => @answer.push((read_square(square), read_direction(facing)))
+    ["nets", ..] => fail mistake("expected a line like: nets 3")
+    ["wind", ..] => fail mistake("expected a line like: wind NW 100 heights 4 to 7")
+    ["cistern", ..] => fail mistake("expected a line like: cistern Well c4 needs 60")
+    ["answer", ..] => fail mistake("expected a line like: answer c2 NW")
+    else =>
+      fail mistake("expected a row of heights, or title, story, nets, wind, cistern or answer")
+  }
+}
+
+fn Draft.add_row(edit self, line: Str) {
+  var row = List<Height>()
+  for word in line.words() { row.push(read_number(word)) }
+  if @rows.first() is some(first) and first.size != row.size {
+    fail mistake("this row has {row.size.with_noun("height")}, but the first has {first.size}")
+  }
+
+  @rows.push(row)
+}
+
+fn Draft.add_wind(edit self, from: Str, drops_word: Str, low_word: Str, high_word: Str) {
+  drops = Drops.of(read_count(drops_word))
+    else fail mistake("a wind can bring at most a billion drops to a lane")
+  low = read_number(low_word)
+  high = read_number(high_word)
+  if low > high { fail mistake("the mist's lower height has to come first") }
+  @winds.push(Wind { from: read_direction(from), drops, low, high })
+}
+
+fn Draft.add_cistern(edit self, name: Str, square: Str, share: Str) {
+  cistern = Cistern { name, square: read_square(square), share: read_count(share) }
+  if not unicode.is_upper(cistern.initial()) {
+    fail mistake("a cistern's name has to begin with a capital letter")
+  }
+
+  for other in @cisterns {
+    if other.square == cistern.square { fail mistake("{other.name} is already on that square") }
+    if other.initial() == cistern.initial() {
+      fail mistake("{other.name} and {name} begin alike, so the map couldn't tell them apart")
+    }
+  }
+
+  @cisterns.push(cistern)
+}
+
+fn Draft.finish(take self) -> Puzzle {
+  if @rows.is_empty() { fail mistake("there's no row of heights") }
+  if @cisterns.is_empty() { fail mistake("there's no cistern") }
+  if @winds.is_empty() { fail mistake("there's no wind") }
+  net_count = @net_count else fail mistake("the number of nets isn't given")
+
+  // allow(slow-guard): it runs once for each file.
+  terrain = Terrain { width: @rows[0].size, rows: @rows }
+  if @cisterns.first_where(cistern => not terrain.has(cistern.square)) is some(lost) {
+    fail mistake("the cistern {lost.name} is off the map")
+  }
+
+  puzzle = Puzzle {
+    title: @title,
+    story: @story,
+    terrain,
+    cisterns: @cisterns,
+    winds: @winds,
+    net_count,
+  }
+
+  if @answer.is_empty() { puzzle } else { with_answer(puzzle, @answer) }
+}
+
+// Plays the answer as a player would, so that no hint can mislead.
+fn with_answer(puzzle: Puzzle, answer: [(Square, Direction)]) -> Puzzle {
+  var board = Board.new(puzzle)
+  for (square, facing) in answer {
+    board.hang(square, facing) catch refusal {
+      fail mistake("the answer can't be played. {refusal.message()}")
+    }
+  }
+
+  if not harvest.judge(puzzle, board.nets).is_win { fail mistake("the answer doesn't win") }
+  Puzzle { ..puzzle, answer: board.nets }
+}
+
+fn read_number(word: Str) -> Int {
+  if not word.bytes.all(byte => byte.is_digit()) { fail mistake("{word} isn't a whole number") }
+  word.parse_digits(10) else fail mistake("{word} is too large")
+}
+
+fn read_count(word: Str) -> Count {
+  Count.of(read_number(word)) else fail mistake("expected 1 or more, and not {word}")
+}
+
+fn read_square(word: Str) -> Square {
+  Square.parse(word) else fail mistake("{word} isn't a square, such as c4")
+}
+
+fn read_direction(word: Str) -> Direction {
+  Direction.parse(word) else fail mistake("{word} isn't a compass point, such as NW")
+}
+
+fn mistake(take message: Text) -> Mistake { Mistake { message } }

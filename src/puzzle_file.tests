@@ -1,0 +1,62 @@
+import ./samples { hillside, hillside_file, nets_at }
+
+fn complaint(text: Str) -> Text {
+  _ = parse(text) catch found { return found.message }
+  "accepted"
+}
+
+fn complaint_about(line: Str) -> Text { complaint("{hillside_file}\n{line}") }
+
+test "a file gives its puzzle" {
+  expect parse(hillside_file) == hillside()
+  expect parse("\u{feff}# From Windows\r\n\r\n" + hillside_file.replace("\n", "\r\n")) == hillside()
+}
+
+test "a story and an answer are kept" {
+  puzzle = parse("story It's dry.\n{hillside_file}\nanswer b1 nw\nanswer c2 nw")
+  expect puzzle.story == ["It's dry."]
+  expect puzzle.answer == nets_at([("b1", :nw), ("c2", :nw)])
+}
+
+test "a mistake says which line it's on" {
+  expect parse("# A comment\n\nnets many") fails Mistake { line_number: some(3), .. }
+}
+
+test "a bad line is explained" {
+  expect complaint_about("1 2 3") == "this row has 3 heights, but the first has 4"
+  expect complaint_about("1 2 3 -4") == "-4 isn't a whole number"
+  expect complaint_about("1 2 3 99999999999999999999") == "99999999999999999999 is too large"
+  expect complaint_about("nets 3") == "the number of nets was already given"
+  expect complaint_about("wind W 100") == "expected a line like: wind NW 100 heights 4 to 7"
+  expect complaint_about("wind up 9 heights 1 to 2") == "up isn't a compass point, such as NW"
+  expect complaint_about("wind W 9 heights 2 to 1") == "the mist's lower height has to come first"
+  expect complaint_about("wind W 1000000001 heights 1 to 2")
+    == "a wind can bring at most a billion drops to a lane"
+  expect complaint_about("cistern Inn d3 needs 0") == "expected 1 or more, and not 0"
+  expect complaint_about("cistern Inn 3d needs 1") == "3d isn't a square, such as c4"
+  expect complaint_about("cistern Inn a3 needs 1") == "Well is already on that square"
+  expect complaint_about("cistern Inn e1 needs 1") == "the cistern Inn is off the map"
+  expect complaint_about("cistern inn d3 needs 1")
+    == "a cistern's name has to begin with a capital letter"
+  expect complaint_about("cistern Garden d3 needs 1")
+    == "Goats and Garden begin alike, so the map couldn't tell them apart"
+}
+
+test "a puzzle needs all of its parts" {
+  expect complaint("") == "there's no row of heights"
+  expect complaint("2 1") == "there's no cistern"
+  expect complaint("2 1\ncistern Inn b1 needs 1") == "there's no wind"
+  expect complaint(hillside_file.replace("nets 2", "")) == "the number of nets isn't given"
+}
+
+test "an answer has to be playable, and has to win" {
+  expect complaint_about("answer b1 nw\nanswer c1 nw") == "the answer doesn't win"
+  expect complaint_about("answer b1 nw\nanswer c2 nw\nanswer d1 w")
+    == "the answer can't be played. There are no nets left to hang."
+}
+
+test "a damaged file is read or refused, and never panics" (position: u8, patch: Text, cut: u8) {
+  file = "{hillside_file}\nanswer b1 nw\nanswer c2 nw"
+  start = Int(position) % file.size
+  _ = complaint(file[..start] + patch + file[min(start + Int(cut) % 4, file.size)..])
+}
