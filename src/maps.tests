@@ -1,0 +1,37 @@
+import ./puzzle_file
+import ./samples { at, hillside }
+
+fn two_nets() -> Board {
+  var board = Board.new(hillside())
+  board.hang(at("b1"), :nw)
+  board.hang(at("c1"), :w)
+  board
+}
+
+test "the overview shows heights, nets, cisterns and where water runs" {
+  expect overview(two_nets()).join("\n") == """
+    Heights and nets    Where water runs
+       a  b  c  d          a  b  c  d
+    1  7  8/ 8| 8       1  w↓ w↓ g↓ ·↓
+    2  5  6  6  6       2  w↓ w↓ g↓ ·↓
+    3  1W 3  2G 1       3  W  w← G  ·
+    """
+}
+
+test "the mist is thinner behind each net, and misses low ground" {
+  board = two_nets()
+  wind = board.puzzle.winds[0]
+  expect mist(board, wind, wind.blow(board.puzzle.terrain, board.nets)).join("\n") == """
+    Heights and nets    Drops in the mist →
+       a  b  c  d              a    b    c    d
+    1  7  8/ 8| 8         1  100  100/  60|  24
+    2  5  6  6  6         2  100  100  100  100
+    3  1W 3  2G 1         3    ·W   ·    ·G   ·
+    """
+}
+
+test "a wide mountain has its drawings one below the other" {
+  file = "nets 1\nwind W 1 heights 0 to 0\ncistern Well a1 needs 1\n{"1 ".repeat(20)}"
+  lines = overview(Board.new(puzzle_file.parse(file)))
+  expect lines[0] == "Heights and nets" and lines[4] == "Where water runs"
+}
