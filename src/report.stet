@@ -1,0 +1,155 @@
+// Tells the player what a layout yields, as lines of text.
+import unicode
+import ./board { Board }
+import ./harvest { Harvest, Verdict }
+import ./puzzle { Puzzle }
+import ./square { Square }
+import ./wind { Robbery, Wind }
+
+// The yield under each wind, who robs whom, and whether the layout wins.
+pub fn summary(board: Board, verdict: Verdict) -> List<Text> {
+  var lines = yield_table(board, verdict.harvests) + [""]
+  for at, harvest in verdict.harvests {
+    for robbery in harvest.gust.robberies {
+      lines.push("* In wind {at + 1}, {accusation(board.puzzle, harvest, robbery)}")
+    }
+  }
+
+  lines.append(shortages(board.puzzle, verdict.harvests))
+  lines.push(outcome(board, verdict))
+  lines
+}
+
+// What each net does in one wind, and where its catch goes.
+pub fn wind_detail(board: Board, wind: Wind, harvest: Harvest) -> List<Text> {
+  gust = harvest.gust
+  var lines = List<Text>()
+  for crossing in gust.crossings {
+    square = crossing.square
+    facing = board.nets.get(square) else continue
+    height = board.puzzle.terrain.height(square)
+    if not wind.wets(height) {
+      lines.push(
+        "{square.name()} stands {if height < wind.low { "below" } else { "above" }} the mist."
+      )
+      continue
+    }
+
+    meeting = "{square.name()} meets {drops(crossing.arrived)} {wind.angle(facing).words}"
+    lines.push(
+      if crossing.caught == 0 {
+        "{meeting}, and catches none."
+      } else {
+        "{meeting}, and catches {crossing.caught}: {route(board.puzzle, square)}."
+      }
+    )
+  }
+
+  for robbery in gust.robberies { lines.push("* {accusation(board.puzzle, harvest, robbery)}") }
+  lines.push("{gust.caught()} caught + {gust.drifted} drifted away = {gust.came_in} that came in.")
+  lines
+}
+
+// There's a column for each wind. Each cell ends with one character, for a * or a !.
+fn yield_table(board: Board, harvests: [Harvest]) -> List<Text> {
+  puzzle = board.puzzle
+  winds = puzzle.winds
+  var rows: List<List<Text>> = [
+    row("Wind", List.filled_by(winds.size, at => "{at + 1} ")),
+    row("  blows from", winds.map(wind => "{wind.from.label} ")),
+    row("  mist at heights", winds.map(wind => "{wind.low}-{wind.high} ")),
+    row("  drops in each lane", winds.map(wind => "{wind.drops} ")),
+    row("Came in", harvests.map(harvest => "{harvest.gust.came_in} ")),
+    row("Drifted away", harvests.map(harvest => "{harvest.gust.drifted} ")),
+    row("Caught", harvests.map(harvest => "{harvest.gust.caught()} ")),
+  ]
+
+  for square in board.nets.keys().sorted_by(square => (square.row, square.column)) {
+    label = "  {square.name()} facing {board.nets[square].label}, to {destination(puzzle, square)}"
+    rows.push(row(label, harvests.map(harvest => catch_cell(harvest, square))))
+  }
+
+  for at, cistern in puzzle.cisterns {
+    rows.push(
+      row(
+        "{cistern.name} needs {cistern.share}",
+        harvests.map(
+          harvest => flagged(harvest.filled[at], harvest.shortfall(puzzle, at) > 0, "!")
+        ),
+      )
+    )
+  }
+
+  if harvests.any(harvest => harvest.soaked > 0) {
+    rows.push(row("Soaked away", harvests.map(harvest => "{harvest.soaked} ")))
+  }
+
+  alignments =
+    List.filled_by(winds.size + 1, at => if at == 0 { unicode.Align.left } else { :right })
+  unicode.format_table(rows, alignments).lines().map(line => copy line.trim_end())
+}
+
+fn row(take label: Text, cells: List<Text>) -> List<Text> { [label] + cells }
+
+fn flagged(number: Int, is_flagged: Bool, flag: Str) -> Text {
+  "{number}{if is_flagged { flag } else { " " }}"
+}
+
+fn catch_cell(harvest: Harvest, net: Square) -> Text {
+  crossing = harvest.gust.crossings.first_where(crossing => crossing.square == net)
+    else panic("a gust crosses every square")
+  flagged(crossing.caught, harvest.gust.robberies.any(robbery => robbery.victim == net), "*")
+}
+
+fn destination(puzzle: Puzzle, from: Square) -> Text {
+  cistern = puzzle.course(from).cistern else return "no cistern"
+  puzzle.cisterns[cistern].name
+}
+
+fn route(puzzle: Puzzle, from: Square) -> Text {
+  "{puzzle.course(from).squares.map(square => square.name()).join(" > ")}, {destination(puzzle, from)}"
+}
+
+// A robbery is called starving when the victim's cistern goes short in that wind.
+fn accusation(puzzle: Puzzle, harvest: Harvest, robbery: Robbery) -> Text {
+  robber = robbery.robber.name()
+  loss = "{robbery.victim.name()} of {drops(robbery.drops)}"
+  cistern = puzzle.course(robbery.victim).cistern
+    else return "{robber} robs {loss}, which would only soak away."
+  name = puzzle.cisterns[cistern].name
+  shortfall = harvest.shortfall(puzzle, cistern)
+  if shortfall == 0 { return "{robber} robs {loss}, but {name} has enough." }
+  "{robber} starves {loss}, and {name} is {shortfall} short."
+}
+
+fn shortages(puzzle: Puzzle, harvests: [Harvest]) -> List<Text> {
+  var lines = List<Text>()
+  for at, cistern in puzzle.cisterns {
+    var dry_winds = List<Text>()
+    for wind, harvest in harvests {
+      if harvest.shortfall(puzzle, at) > 0 { dry_winds.push("{wind + 1}") }
+    }
+
+    last = dry_winds.pop() else continue
+    winds = if dry_winds.is_empty() {
+      "wind {last}"
+    } else {
+      "winds {dry_winds.join(", ")} and {last}"
+    }
+
+    lines.push("! {cistern.name} goes short in {winds}.")
+  }
+
+  lines
+}
+
+fn outcome(board: Board, verdict: Verdict) -> Text {
+  if verdict.is_win {
+    return "Every cistern gets its share in every wind. The village drinks!"
+  }
+
+  if board.nets_left() == 0 { return "All your nets are up. Try moving or turning one." }
+  "You have {board.nets_left().with_noun("net")} left to hang."
+}
+
+fn drops(count: Int) -> Text { count.with_noun("drop") }

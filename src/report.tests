@@ -1,0 +1,64 @@
+import ./compass { Direction }
+import ./harvest { judge }
+import ./samples { at, hillside }
+
+fn board_with(nets: [(Str, Direction)]) -> Board {
+  var board = Board.new(Puzzle { ..hillside(), net_count: 3 })
+  for (name, facing) in nets { board.hang(at(name), facing) }
+  board
+}
+
+fn summary_of(nets: [(Str, Direction)]) -> Text {
+  board = board_with(nets)
+  summary(board, judge(board.puzzle, board.nets)).join("\n")
+}
+
+fn detail_of(wind: Size, nets: [(Str, Direction)]) -> List<Text> {
+  board = board_with(nets)
+  wind_detail(board, board.puzzle.winds[wind], judge(board.puzzle, board.nets).harvests[wind])
+}
+
+test "the summary has each wind's yield, and names the net that starves another" {
+  expect summary_of([("c1", :w), ("b1", :nw), ("d1", :nw)]) == """
+    Wind                             1     2
+      blows from                     W     N
+      mist at heights              5-9   6-9
+      drops in each lane           100   100
+    Came in                        300   400
+    Drifted away                   215   320
+    Caught                          85    80
+      b1 facing NW, to Well         40    40
+      c1 facing W, to Goats         36*    0
+      d1 facing NW, to no cistern    9*   40
+    Well needs 40                   40    40
+    Goats needs 40                  36!    0!
+    Soaked away                      9    40
+
+    * In wind 1, b1 starves c1 of 24 drops, and Goats is 4 short.
+    * In wind 1, b1 robs d1 of 7 drops, which would only soak away.
+    * In wind 1, c1 robs d1 of 15 drops, which would only soak away.
+    ! Goats goes short in winds 1 and 2.
+    All your nets are up. Try moving or turning one.
+    """
+}
+
+test "a layout can win in spite of a robbery" {
+  expect summary_of([("b1", :nw), ("c2", :nw), ("b2", :n)]).ends_with("""
+    * In wind 2, b1 robs b2 of 24 drops, but Well has enough.
+    Every cistern gets its share in every wind. The village drinks!
+    """)
+}
+
+test "the summary counts the nets that are left" {
+  expect summary_of([("b1", :w), ("c2", :nw)])
+    .ends_with("! Well goes short in wind 2.\nYou have 1 net left to hang.")
+}
+
+test "one wind's detail explains each net's catch" {
+  expect detail_of(1, [("a2", :n), ("b1", :w), ("c1", :nw)]) == [
+    "a2 stands below the mist.",
+    "b1 meets 100 drops edge-on, and catches none.",
+    "c1 meets 100 drops at a slant, and catches 40: c1 > c2 > c3, Goats.",
+    "40 caught + 360 drifted away = 400 that came in.",
+  ]
+}
