@@ -1,0 +1,36 @@
+import ./samples { hillside, nets_at }
+
+fn after(lines: [Str]) -> Game {
+  var game = Game.new(hillside())
+  for line in lines { _ = game.respond(line) }
+  game
+}
+
+test "each change shows the new yields, and the last net wins" {
+  var game = after([])
+  expect game.respond("b1 nw").last() == "You have 1 net left to hang."
+  expect game.respond("c1 nw").has("* In wind 1, b1 starves c1 of 16 drops, and Goats is 16 short.")
+  expect game.respond("move c1 c2").last()
+    == "Every cistern gets its share in every wind. The village drinks!"
+}
+
+test "a refused command says why, and changes nothing" {
+  var game = after(["b1 nw"])
+  expect game.respond("z9 w") == ["z9 is off the map."]
+  expect game.respond("remove a1") == ["There's no net at a1."]
+  expect game.respond("wind 3") == ["There's no wind 3. This mountain has 2 winds."]
+  expect game.attempt.board.nets == nets_at([("b1", :nw)])
+}
+
+test "undo takes back one real change at a time" {
+  var game = after(["b1 nw", "b1 nw", "a3 w", "c1 w", "clear", "clear", "undo"])
+  expect game.attempt.board.nets == nets_at([("b1", :nw), ("c1", :w)])
+  for _ in 0..2 { _ = game.respond("undo") }
+  expect game.attempt.board.nets.is_empty()
+  expect game.respond("undo") == ["There's nothing to undo."]
+}
+
+test "a wind's scene ends with its account" {
+  var game = after(["b1 nw"])
+  expect game.respond("wind 2").last() == "40 caught + 360 drifted away = 400 that came in."
+}
