@@ -10,6 +10,9 @@ pub type Command =
   | undo
   | look
   | wind(Int)
+  | mountains
+  | mountain(Int)
+  | next
   | rules
   | help
   | quit
@@ -25,6 +28,9 @@ pub const help = """
   undo           take back your last change
   look           show the mountain and the yields again
   wind 1         follow one wind's mist across the mountain
+  mountains      list the mountains
+  mountain 3     go to a mountain, leaving the nets on this one where they are
+  next           go to the next mountain
   rules          explain how mist, nets and water behave
   quit           leave the game
   """
@@ -44,6 +50,10 @@ pub fn parse(line: Str) -> Command {
     ["look" | "map"] => :look
     ["wind", number] => :wind(number.to_int() else fail usage("wind 1"))
     ["wind", ..] => fail usage("wind 1")
+    ["mountains"] => :mountains
+    ["mountain", number] => :mountain(number.to_int() else fail usage("mountain 3"))
+    ["mountain", ..] => fail usage("mountain 3")
+    ["next"] => :next
     ["rules"] => :rules
     ["help" | "?"] => :help
     ["quit" | "exit"] => :quit

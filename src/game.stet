@@ -28,16 +28,20 @@ pub const rules = """
 // A board, and the ones before it for undo.
 type Attempt { board: Board, past: List<Board> = [] }
 
-pub type Game { attempt: Attempt, pub readonly is_over: Bool = false }
+// There's an attempt for each mountain, and `current` is the position of the one being played.
+pub type Game { attempts: List<Attempt>, current: Size = 0, pub readonly is_over: Bool = false }
+  where current < attempts.size
 
-pub fn Game.new(take puzzle: Puzzle) -> Game {
-  Game { attempt: Attempt { board: Board.new(puzzle) } }
+pub fn Game.new(puzzles: [Puzzle]) -> Game {
+  require puzzles.size > 0
+
+  Game { attempts: puzzles.map(puzzle => Attempt { board: Board.new(puzzle) }) }
 }
 
 pub fn Game.welcome(self) -> List<Text> {
   [
     "NETS IN THE MIST",
-    "Hang a net by typing its square and the way it faces, such as: c2 w",
+    "Hang a net by typing its square and the way it faces, such as: b2 w",
     "Type rules to learn the game, and help for the other commands.",
     "",
   ] + @introduction()
@@ -54,15 +58,21 @@ pub fn Game.respond(edit self, line: Str) -> List<Text> {
 }
 
 fn Game.obey(edit self, order: Command) -> List<Text> {
-  edit attempt = @attempt
   match order {
-    :hang(square, facing) => attempt.change((edit board) => board.hang(square, facing))
-    :carry(from, to, facing) => attempt.change((edit board) => board.carry(from, to, facing))
-    :take_down(square) => attempt.change((edit board) => board.take_down(square))
-    :clear => attempt.change((edit board) => board.clear())
-    :undo => attempt.undo()
-    :look => scene(attempt.board)
-    :wind(number) => wind_scene(attempt.board, number)
+    :hang(square, facing) => @change((edit board) => board.hang(square, facing))
+    :carry(from, to, facing) => @change((edit board) => board.carry(from, to, facing))
+    :take_down(square) => @change((edit board) => board.take_down(square))
+    :clear => @change((edit board) => board.clear())
+    :undo => @undo()
+    :look => @scene()
+    :wind(number) => wind_scene(@board(), number)
+    :mountains => @mountain_list()
+    :mountain(number) => @go_to(number)
+    :next => if @has_next() {
+      @go_to(@current + 2)
+    } else {
+      ["There's no mountain after this one."]
+    }
     :rules => lines_of(rules)
     :help => lines_of(command.help)
     :quit => {
@@ -72,26 +82,67 @@ fn Game.obey(edit self, order: Command) -> List<Text> {
   }
 }
 
-fn Game.introduction(self) -> List<Text> {
-  puzzle = @attempt.board.puzzle
-  ["== {puzzle.title} =="] + puzzle.story + [""] + scene(@attempt.board)
-}
+fn Game.board(self) -> read Board { @attempts[@current].board }
+
+fn Game.has_next(self) -> Bool { @current + 1 < @attempts.size }
+
+fn Attempt.is_won(self) -> Bool { harvest.judge(@board.puzzle, @board.nets).is_win }
 
 // A command that's refused or changes nothing leaves nothing to undo.
-fn Attempt.change(edit self, apply: fn(edit Board) fails Refusal) -> List<Text> {
-  var changed = copy @board
+fn Game.change(edit self, apply: fn(edit Board) fails Refusal) -> List<Text> {
+  edit attempt = @attempts[@current]
+  var changed = copy attempt.board
   apply(edit changed)
-  if changed.nets != @board.nets { @past.push(replace(edit @board, changed)) }
-  scene(@board)
+  if changed.nets != attempt.board.nets { attempt.past.push(replace(edit attempt.board, changed)) }
+  @scene()
 }
 
-fn Attempt.undo(edit self) -> List<Text> {
-  @board = @past.pop() else return ["There's nothing to undo."]
-  scene(@board)
+fn Game.undo(edit self) -> List<Text> {
+  edit attempt = @attempts[@current]
+  attempt.board = attempt.past.pop() else return ["There's nothing to undo."]
+  @scene()
 }
 
-fn scene(board: Board) -> List<Text> {
-  maps.overview(board) + [""] + report.summary(board, harvest.judge(board.puzzle, board.nets))
+fn Game.go_to(edit self, number: Int) -> List<Text> {
+  if not (1 <= number <= @attempts.size) {
+    return ["There's no mountain {number}. Type mountains to list them."]
+  }
+
+  @current = number - 1
+  @introduction()
+}
+
+fn Game.mountain_list(self) -> List<Text> {
+  var lines = List<Text>()
+  for at, attempt in @attempts {
+    pointer = if at == @current { ">" } else { " " }
+    lines.push(
+      "{pointer} {at + 1}. {attempt.board.puzzle.title}{if attempt.is_won() { " (won)" } else { "" }}"
+    )
+  }
+
+  lines
+}
+
+fn Game.introduction(self) -> List<Text> {
+  puzzle = @board().puzzle
+  heading = "== Mountain {@current + 1} of {@attempts.size}: {puzzle.title} =="
+  [heading] + puzzle.story + [""] + @scene()
+}
+
+fn Game.scene(self) -> List<Text> {
+  board = @board()
+  verdict = harvest.judge(board.puzzle, board.nets)
+  var lines = maps.overview(board) + [""] + report.summary(board, verdict)
+  if verdict.is_win and @attempts.size > 1 { lines.push(@way_on()) }
+  lines
+}
+
+fn Game.way_on(self) -> Text {
+  unwon = @attempts.find_where(attempt => not attempt.is_won())
+    else return "You've won every mountain. Nobody here will go thirsty again."
+  if @has_next() { return "Type next for the next mountain." }
+  "Mountain {unwon + 1} is still dry. Type mountain {unwon + 1} to go there."
 }
 
 fn wind_scene(board: Board, number: Int) -> List<Text> {

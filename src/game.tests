@@ -1,7 +1,7 @@
 import ./samples { hillside, nets_at }
 
 fn after(lines: [Str]) -> Game {
-  var game = Game.new(hillside())
+  var game = Game.new([hillside()])
   for line in lines { _ = game.respond(line) }
   game
 }
@@ -19,18 +19,40 @@ test "a refused command says why, and changes nothing" {
   expect game.respond("z9 w") == ["z9 is off the map."]
   expect game.respond("remove a1") == ["There's no net at a1."]
   expect game.respond("wind 3") == ["There's no wind 3. This mountain has 2 winds."]
-  expect game.attempt.board.nets == nets_at([("b1", :nw)])
+  expect game.board().nets == nets_at([("b1", :nw)])
 }
 
 test "undo takes back one real change at a time" {
   var game = after(["b1 nw", "b1 nw", "a3 w", "c1 w", "clear", "clear", "undo"])
-  expect game.attempt.board.nets == nets_at([("b1", :nw), ("c1", :w)])
+  expect game.board().nets == nets_at([("b1", :nw), ("c1", :w)])
   for _ in 0..2 { _ = game.respond("undo") }
-  expect game.attempt.board.nets.is_empty()
+  expect game.board().nets.is_empty()
   expect game.respond("undo") == ["There's nothing to undo."]
 }
 
 test "a wind's scene ends with its account" {
   var game = after(["b1 nw"])
   expect game.respond("wind 2").last() == "40 caught + 360 drifted away = 400 that came in."
+}
+
+test "each mountain keeps its own nets and its own undo" {
+  var game = Game.new([hillside(), Puzzle { ..hillside(), title: "Twin" }])
+  _ = game.respond("b1 nw")
+  expect game.respond("c2 nw").last() == "Type next for the next mountain."
+  expect game.respond("next").first() == "== Mountain 2 of 2: Twin =="
+  expect game.respond("undo") == ["There's nothing to undo."]
+  expect game.respond("mountains") == ["  1. Hillside (won)", "> 2. Twin"]
+  expect game.respond("next") == ["There's no mountain after this one."]
+  expect game.respond("mountain 0") == ["There's no mountain 0. Type mountains to list them."]
+  _ = game.respond("mountain 1")
+  expect game.board().nets == nets_at([("b1", :nw), ("c2", :nw)])
+}
+
+test "the game is only finished when every mountain is won" {
+  var game = Game.new([hillside(), hillside()])
+  for line in ["next", "b1 nw"] { _ = game.respond(line) }
+  expect game.respond("c2 nw").last() == "Mountain 1 is still dry. Type mountain 1 to go there."
+  for line in ["mountain 1", "b1 nw"] { _ = game.respond(line) }
+  expect game.respond("c2 nw").last()
+    == "You've won every mountain. Nobody here will go thirsty again."
 }

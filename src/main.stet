@@ -4,12 +4,13 @@ import io
 import printf
 import system
 import ./game { Game }
+import ./mountains
 import ./puzzle { Puzzle }
 import ./puzzle_file { Mistake }
 
 // Nets in the Mist, a puzzle about hanging fog nets so that a village drinks in every wind.
 data Options {
-  file: cli.File,  // a mountain to play
+  file: cli.File?,  // a mountain of your own, to play in place of the game's
 }
 
 Options is cli.Cli { file as "FILE" }
@@ -21,8 +22,8 @@ fn show(lines: [Text]) {
   Console.print("")
 }
 
-fn play(take puzzle: Puzzle) {
-  var game = Game.new(puzzle), input = io.stdin()
+fn play(puzzles: [Puzzle]) {
+  var game = Game.new(puzzles), input = io.stdin()
   show(game.welcome())
   while not game.is_over {
     line = input.read_line() else break
@@ -37,8 +38,13 @@ fn report_mistake(file: cli.File, mistake: Mistake) -> u8 {
 
 fn main() -> u8 {
   options = cli.read<Options>("nets") catch e { return cli.report(e) }
-  text = io.read_text(options.file.path()) catch e { return io.report(2, "nets: {e}") }
-  puzzle = puzzle_file.parse(text) catch mistake { return report_mistake(options.file, mistake) }
-  play(puzzle) catch e { return io.report(2, "nets: {e}") }
+  puzzles: List<Puzzle> = if options.file is some(file) {
+    text = io.read_text(file.path()) catch e { return io.report(2, "nets: {e}") }
+    [puzzle_file.parse(text) catch mistake { return report_mistake(file, mistake) }]
+  } else {
+    mountains.all()
+  }
+
+  play(puzzles) catch e { return io.report(2, "nets: {e}") }
   0
 }

@@ -11,8 +11,17 @@ test "a mountain from a file can be played to a win" with scenarios {
   with_game(() => {
     played = run_command("hill", input: "b1 nw\r\n\nc2 nw")
     expect played.exit_code == 0 and played.stderr == ""
-    expect played.stdout.contains("== Hillside ==\n")
+    expect played.stdout.contains("== Mountain 1 of 1: Hillside ==\n")
     expect played.stdout.ends_with("The village drinks!\n\n")
+  })
+}
+
+test "with no file, the game begins on its first mountain" with scenarios {
+  with_game(() => {
+    played = run_command("", input: "b2 w\nd2 w\nmove d2 d3\n").stdout
+    expect played.contains("== Mountain 1 of 7: First Drops ==\n")
+    expect played.contains("* In wind 1, b2 starves d2 of 36 drops, and Goats is 36 short.\n")
+    expect played.ends_with("The village drinks!\nType next for the next mountain.\n\n")
   })
 }
 
