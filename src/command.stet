@@ -10,6 +10,7 @@ pub type Command =
   | undo
   | look
   | wind(Int)
+  | hint
   | mountains
   | mountain(Int)
   | next
@@ -28,6 +29,7 @@ pub const help = """
   undo           take back your last change
   look           show the mountain and the yields again
   wind 1         follow one wind's mist across the mountain
+  hint           get a nudge toward a layout that wins
   mountains      list the mountains
   mountain 3     go to a mountain, leaving the nets on this one where they are
   next           go to the next mountain
@@ -50,6 +52,7 @@ pub fn parse(line: Str) -> Command {
     ["look" | "map"] => :look
     ["wind", number] => :wind(number.to_int() else fail usage("wind 1"))
     ["wind", ..] => fail usage("wind 1")
+    ["hint"] => :hint
     ["mountains"] => :mountains
     ["mountain", number] => :mountain(number.to_int() else fail usage("mountain 3"))
     ["mountain", ..] => fail usage("mountain 3")

@@ -2,6 +2,7 @@
 import ./board { Board, Refusal }
 import ./command { BadCommand, Command }
 import ./harvest
+import ./hint
 import ./maps
 import ./puzzle { Puzzle }
 import ./report
@@ -66,6 +67,7 @@ fn Game.obey(edit self, order: Command) -> List<Text> {
     :undo => @undo()
     :look => @scene()
     :wind(number) => wind_scene(@board(), number)
+    :hint => [hint.next(@board()).message()]
     :mountains => @mountain_list()
     :mountain(number) => @go_to(number)
     :next => if @has_next() {

@@ -51,3 +51,11 @@ test "a file that can't be played is refused" with scenarios {
       == CommandResult { exit_code: 2, stderr: "nets: \"lost\": no such file or folder\n" }
   })
 }
+
+test "hints give a net's place, and then its facing" with scenarios {
+  with_game(() => {
+    played = run_command("", input: "hint\nb2 n\nhint\n").stdout
+    expect played.contains("\nTry a net at b2.\n")
+    expect played.ends_with("\nTry turning the net at b2 to face W.\n\n")
+  })
+}
