@@ -152,4 +152,7 @@ fn outcome(board: Board, verdict: Verdict) -> Text {
   "You have {board.nets_left().with_noun("net")} left to hang."
 }
 
-fn drops(count: Int) -> Text { count.with_noun("drop") }
+// `with_noun` would add commas, which the numbers beside this one don't have.
+fn drops(count: Int) -> Text {
+  if count == 1 { "1 drop" } else { "{count} drops" }
+}
