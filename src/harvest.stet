@@ -8,6 +8,15 @@ pub data Harvest { gust: Gust, filled: List<Int>, soaked: Int }
 // There's a harvest for each wind, in the puzzle's order.
 pub data Verdict { harvests: List<Harvest>, is_win: Bool }
 
+spec fn has_net_above(puzzle: Puzzle, nets: Nets, cistern: Int) -> Bool {
+  terrain = puzzle.terrain
+  puzzle.cisterns.get(cistern) is some(below)
+    and terrain.has(below.square)
+    and any square, _ in nets {
+      terrain.has(square) and terrain.height(square) >= terrain.height(below.square)
+    }
+}
+
 pub fn gather(puzzle: Puzzle, wind: Wind, nets: Nets) -> Harvest {
   claim result.filled.size == puzzle.cisterns.size
   claim result.filled.sum() + result.soaked == result.gust.caught()
@@ -15,6 +24,9 @@ pub fn gather(puzzle: Puzzle, wind: Wind, nets: Nets) -> Harvest {
   claim if nets.is_empty() {
     every drops in result.filled { drops == 0 }
   }
+
+  // Water only reaches a cistern from a net that stands at least as high.
+  claim every at, drops in result.filled { drops == 0 or has_net_above(puzzle, nets, at) }
 
   gust = wind.blow(puzzle.terrain, nets)
   var filled = List.filled(puzzle.cisterns.size, 0), soaked = 0
@@ -24,6 +36,8 @@ pub fn gather(puzzle: Puzzle, wind: Wind, nets: Nets) -> Harvest {
     invariant if nets.is_empty() {
       every drops in filled { drops == 0 }
     }
+
+    invariant every at, drops in filled { drops == 0 or has_net_above(puzzle, nets, at) }
 
     if crossing.caught == 0 { continue }
     match puzzle.course(crossing.square).cistern {
