@@ -18,3 +18,15 @@ SPEC.md is a short brief, so these were decided here. The owner may want them ot
    if I took it down.
 6. I can't hang more nets than I was given, or hang one off the map, on a cistern or on another net.
 7. Every mountain that comes with the game can be won.
+
+## Other rules that a player would notice
+- A robbery is called "starves" when the victim's cistern goes short in that wind, even if the stolen
+  drops wouldn't be enough to fill it. Otherwise it's "robs".
+- Each robber is blamed as if it alone were taken down, so with two in front of one net, their
+  amounts needn't add up to all that it has lost.
+- Mist that misses a square, because the ground is too high or too low, goes on undiminished.
+- Hanging a net where one already stands turns that net.
+- A layout may win with nets to spare, and needn't match the mountain's answer.
+- Any mountain can be played at any time. Each keeps its own nets and undo, and counts as won only
+  while its layout wins. Nothing is saved when the game ends.
+- `quit` or the end of input ends the game with exit code 0, whether or not it was won.
