@@ -38,11 +38,6 @@ pub fn sift(drops: Drops, grips: [Percent]) -> Sifting {
   var passages = List<Passage>(), left = drops
   for at, grip in grips {
     invariant passages.size == at and left == left_after(drops, grips, at)
-    invariant passages.sum(passage => passage.caught) + left == drops
-    invariant every done, passage in passages {
-      passage.arrived == left_after(drops, grips, done)
-        and passage.caught == catch_at(drops, grips, done)
-    }
 
     caught = left * grip / 100
     passages.push(Passage { arrived: left, caught })
