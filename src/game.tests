@@ -56,3 +56,23 @@ test "the game is only finished when every mountain is won" {
   expect game.respond("c2 nw").last()
     == "You've won every mountain. Nobody here will go thirsty again."
 }
+
+const verbs: List<Text> = [
+  "", "move", "remove", "undo", "clear", "hint", "look", "wind", "mountain",
+]
+
+const operands: List<Text> = [
+  "", "", "a1", "b1", "c2", "a3", "zz9223372036854775807", "w", "nw", "1", "2",
+  "-9223372036854775808",
+]
+
+test "whatever is typed, undo leads back to a bare mountain" (lines: List<(u8, u8, u8)>) {
+  var game = after(["b1 nw"])
+  for (verb, first, second) in lines {
+    words = [operands[Int(first) % operands.size], operands[Int(second) % operands.size]]
+    _ = game.respond("{verbs[Int(verb) % verbs.size]} {words.join(" ")}")
+  }
+
+  for _ in 0..=lines.size { _ = game.respond("undo") }
+  expect game.board().nets.is_empty()
+}
