@@ -7,6 +7,7 @@ import ./wind { Nets }
 pub type Board { pub readonly puzzle: Frozen<Puzzle>, pub readonly nets: Nets = Map() }
   claim @nets.size <= @puzzle.net_count
   claim every square, _ in @nets { is_ground(@puzzle, square) }
+  claim every method { identical(@puzzle, old @puzzle) }
 
 pub type Refusal =
   | off_the_map(Square)
@@ -19,9 +20,17 @@ spec fn is_ground(puzzle: Puzzle, square: Square) -> Bool {
   puzzle.terrain.has(square) and every cistern in puzzle.cisterns { cistern.square != square }
 }
 
-pub fn Board.new(take puzzle: Puzzle) -> Board { Board { puzzle: Frozen.of(puzzle) } }
+pub fn Board.new(take puzzle: Puzzle) -> Board {
+  claim result.nets.is_empty() and result.puzzle == puzzle
 
-pub fn Board.nets_left(self) -> Int { @puzzle.net_count - @nets.size }
+  Board { puzzle: Frozen.of(puzzle) }
+}
+
+pub fn Board.nets_left(self) -> Int {
+  claim result + @nets.size == @puzzle.net_count
+
+  @puzzle.net_count - @nets.size
+}
 
 fn Board.check_ground(self, square: Square) {
   if not @puzzle.terrain.has(square) { fail Refusal.off_the_map(square) }
@@ -33,6 +42,9 @@ pub fn Board.hang(edit self, square: Square, facing: Direction) {
   claim succeeds
     == (is_ground(@puzzle, square) and ((old @nets).has(square) or (old self).nets_left() > 0))
   claim if succeeds { @nets.get(square) == facing } else { identical(self, old self) }
+  claim every other: Square {
+    other == square or @nets.get(other) == (old @nets).get(other)
+  }
 
   @check_ground(square)
   if @nets_left() == 0 and not @nets.has(square) { fail Refusal.no_nets_left }
@@ -40,7 +52,11 @@ pub fn Board.hang(edit self, square: Square, facing: Direction) {
 }
 
 pub fn Board.take_down(edit self, square: Square) {
+  claim succeeds == (old @nets).has(square)
   claim if succeeds { not @nets.has(square) } else { identical(self, old self) }
+  claim every other: Square {
+    other == square or @nets.get(other) == (old @nets).get(other)
+  }
 
   if not @nets.has(square) { fail Refusal.no_net_at(square) }
   _ = @nets.swap_remove(square)
@@ -48,7 +64,18 @@ pub fn Board.take_down(edit self, square: Square) {
 
 // Carries a net to another square. It faces as it did, unless a new way is given.
 pub fn Board.carry(edit self, from: Square, to: Square, facing: Direction?) {
+  claim succeeds
+    == ((old @nets).has(from)
+      and is_ground(@puzzle, to)
+      and (to == from or not (old @nets).has(to)))
   claim if succeeds { @nets.size == (old @nets).size } else { identical(self, old self) }
+  claim if succeeds {
+    @nets.get(to) == (facing else (old @nets)[from]) and (to == from or not @nets.has(from))
+  }
+
+  claim every other: Square {
+    other == from or other == to or @nets.get(other) == (old @nets).get(other)
+  }
 
   faced = @nets.get(from) else fail Refusal.no_net_at(from)
   @check_ground(to)
@@ -58,7 +85,11 @@ pub fn Board.carry(edit self, from: Square, to: Square, facing: Direction?) {
   @nets[to] = new_facing
 }
 
-pub fn Board.clear(edit self) { @nets.clear() }
+pub fn Board.clear(edit self) {
+  claim @nets.is_empty()
+
+  @nets.clear()
+}
 
 pub fn Refusal.message(self) -> Text {
   match self {
