@@ -1,4 +1,5 @@
 import ./samples { hillside, nets_at }
+import ./wind { Angle }
 
 fn after(lines: [Str]) -> Game {
   var game = Game.new([hillside()])
@@ -33,6 +34,28 @@ test "undo takes back one real change at a time" {
 test "a wind's scene ends with its account" {
   var game = after(["b1 nw"])
   expect game.respond("wind 2").last() == "40 caught + 360 drifted away = 400 that came in."
+}
+
+test "a wind's scene begins with where it blows from" {
+  var game = after([])
+  expect game.respond("wind 2").first() == "Wind 2 blows from the N, with mist at heights 6 to 9."
+  expect game.respond("wind 0") == ["There's no wind 0. This mountain has 2 winds."]
+}
+
+test "the rules that are shown give the grips that are played" {
+  var game = after([])
+  expect game.respond("rules")
+    .join(" ")
+    .contains(
+      "catches {Angle.head_on.grip}% of the drops that reach it head-on, {Angle.slanting.grip}% at a slant"
+    )
+}
+
+test "every example in the help is a command" {
+  var game = after([])
+  examples = game.respond("help").map(line => copy line.cut_text("  ").0)
+  expect examples.size == 14
+  for example in examples { expect command.parse(example) succeeds }
 }
 
 test "each mountain keeps its own nets and its own undo" {

@@ -40,3 +40,12 @@ test "a spare net that spoils the answer is pointed out" {
 }
 
 test "a puzzle with no answer has no hints" { expect next(Board.new(hillside())) == :no_answer }
+
+test "each hint is put into words" {
+  expect Hint.already_won.message() == "This layout already wins."
+  expect Hint.no_answer.message() == "This mountain came with no answer to take hints from."
+  expect Hint.hang(at("b1")).message() == "Try a net at b1."
+  expect Hint.carry(at("a2"), at("b1")).message() == "Try moving the net at a2 to b1."
+  expect Hint.turn(at("b1"), :ne).message() == "Try turning the net at b1 to face NE."
+  expect Hint.take_down(at("a2")).message() == "Try taking down the net at a2."
+}

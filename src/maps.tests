@@ -35,3 +35,24 @@ test "a wide mountain has its drawings one below the other" {
   lines = overview(Board.new(puzzle_file.parse(file)))
   expect lines[0] == "Heights and nets" and lines[4] == "Where water runs"
 }
+
+test "a net is drawn across the way that it faces" {
+  drawn = Direction.all.map(facing => {
+    var board = Board.new(hillside())
+    board.hang(at("a1"), facing)
+    "{facing.label} {overview(board)[2].words().list()[1]}"
+  })
+
+  expect drawn == ["N 7-", `NE 7\`, "E 7|", "SE 7/", "S 7-", `SW 7\`, "W 7|", "NW 7/"]
+}
+
+test "the mist's arrow points the way that it blows" {
+  board = Board.new(hillside())
+  arrows = Direction.all.map(from => {
+    wind = Wind { from, drops: 100, low: 0, high: 9 }
+    title = mist(board, wind, wind.blow(board.puzzle.terrain, board.nets))[0]
+    "{from.label} {title.words().last() else panic("no title")}"
+  })
+
+  expect arrows == ["N ↓", "NE ↙", "E ←", "SE ↖", "S ↑", "SW ↗", "W →", "NW ↘"]
+}

@@ -1,5 +1,5 @@
 import ./compass { Direction }
-import ./harvest { judge }
+import ./harvest { gather, judge }
 import ./samples { at, hillside }
 
 fn board_with(nets: [(Str, Direction)]) -> Board {
@@ -52,6 +52,34 @@ test "a layout can win in spite of a robbery" {
 test "the summary counts the nets that are left" {
   expect summary_of([("b1", :w), ("c2", :nw)])
     .ends_with("! Well goes short in wind 2.\nYou have 1 net left to hang.")
+}
+
+// The detail of a wind that isn't one of the hillside's own.
+fn detail_in(wind: Wind, nets: [(Str, Direction)]) -> List<Text> {
+  board = board_with(nets)
+  wind_detail(board, wind, gather(board.puzzle, wind, board.nets))
+}
+
+test "a net that the mist misses is said to stand above it or below it" {
+  wind = Wind { from: :w, drops: 100, low: 6, high: 7 }
+  expect detail_in(wind, [("a1", :w), ("b1", :w), ("a2", :w)]) == [
+    "a1 meets 100 drops head-on, and catches 60: a1 > a2 > a3, Well.",
+    "b1 stands above the mist.",
+    "a2 stands below the mist.",
+    "60 caught + 240 drifted away = 300 that came in.",
+  ]
+}
+
+test "one wind's detail follows a thin mist to its last drop, and names the robbers" {
+  wind = Wind { from: :e, drops: 3, low: 8, high: 8 }
+  expect detail_in(wind, [("b1", :w), ("c1", :w), ("d1", :e)]) == [
+    "d1 meets 3 drops head-on, and catches 1: d1 > d2 > d3, no cistern.",
+    "c1 meets 2 drops head-on, and catches 1: c1 > c2 > c3, Goats.",
+    "b1 meets 1 drop head-on, and catches none.",
+    "* d1 starves b1 of 1 drop, and Well is 40 short.",
+    "* c1 starves b1 of 1 drop, and Well is 40 short.",
+    "2 caught + 7 drifted away = 9 that came in.",
+  ]
 }
 
 test "one wind's detail explains each net's catch" {
