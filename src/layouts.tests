@@ -1,0 +1,124 @@
+// Finds every layout that wins a puzzle, so that tests can check what a mountain's story promises.
+import random
+import ./compass { Direction }
+import ./harvest { Verdict, judge }
+import ./puzzle { Cistern, Puzzle }
+import ./square { Square }
+import ./terrain { Height, Terrain }
+import ./wind { Nets, Wind }
+
+// A net works from either side, so the other four points would only repeat these.
+const facings: [Direction; 4] = [:n, :ne, :w, :nw]
+
+// A net that could be hung, and what it would bring if it were the only one on the mountain.
+type Choice { square: Square, facing: Direction, alone: Frozen<Verdict> }
+
+fn Choice.brings(self, wind: Size, cistern: Size) -> Int { @alone.harvests[wind].filled[cistern] }
+
+fn open_ground(puzzle: Puzzle) -> List<Square> {
+  puzzle.terrain.squares().filter(square => puzzle.cistern_at(square) is none)
+}
+
+// Each winning layout comes once, including those with nets to spare or nets that do nothing.
+pub fn all_winning(puzzle: Puzzle) -> List<Nets> {
+  var choices = List<Choice>()
+  for square in open_ground(puzzle) {
+    for facing in facings {
+      alone = judge(puzzle, Map.of_pairs([(square, facing)]))
+      choices.push(Choice { square, facing, alone: Frozen.of(alone) })
+    }
+  }
+
+  winning_from(puzzle, Map(), choices)
+}
+
+// The winning layouts that have `nets`, and take any others from `choices`.
+fn winning_from(puzzle: Puzzle, nets: Nets, choices: [Choice]) -> List<Nets> {
+  verdict = judge(puzzle, nets)
+  var found: List<Nets> = if verdict.is_win { [nets] } else { [] }
+  nets_left = puzzle.net_count - nets.size
+  if nets_left == 0 { return found }
+
+  var untried = copy choices
+  for next in next_nets(puzzle, verdict, choices, nets_left) {
+    untried.retain(other => other.square != next.square or other.facing != next.facing)
+    var more = copy nets
+    more[next.square] = next.facing
+    found.append(winning_from(puzzle, more, untried.filter(other => other.square != next.square)))
+  }
+
+  found
+}
+
+// Some of the choices, at least one of which is in every larger layout that wins. No net helps
+// another, so a shortfall can only be met by new nets, and none brings more than it would alone.
+fn next_nets(puzzle: Puzzle, verdict: Verdict, choices: [Choice], nets_left: Int) -> List<Choice> {
+  var fewest = copy choices, nets_needed = 0
+  for cistern in 0..puzzle.cisterns.size {
+    var needed_here = 0
+    for wind, harvest in verdict.harvests {
+      shortfall = harvest.shortfall(puzzle, cistern)
+      if shortfall == 0 { continue }
+      helpful = choices.filter(choice => choice.brings(wind, cistern) > 0)
+      most = helpful.map(choice => choice.brings(wind, cistern)).max() else return []
+      needed_here = max(needed_here, shortfall.ceil_div(most))
+      if helpful.size < fewest.size { fewest = helpful }
+    }
+
+    nets_needed += needed_here  // A net only ever fills one cistern.
+  }
+
+  if nets_needed > nets_left { [] } else { fewest }
+}
+
+// Judges every layout that there is, which is only quick enough on a tiny map.
+fn winning_by_trying_all(puzzle: Puzzle) -> List<Nets> {
+  var layouts: List<Nets> = [Map()]
+  for square in open_ground(puzzle) {
+    for nets in layouts.filter(nets => nets.size < puzzle.net_count) {
+      for facing in facings {
+        var more = copy nets
+        more[square] = facing
+        layouts.push(more)
+      }
+    }
+  }
+
+  layouts.filter(nets => judge(puzzle, nets).is_win)
+}
+
+fn in_order(layouts: [Nets]) -> List<List<Text>> {
+  layouts.map(nets => nets.map((square, facing) => square.name() + facing.label).sorted()).sorted()
+}
+
+// Two cisterns at the foot of a slope of three rows.
+fn tiny_mountain(edit rng: random.Rng) -> Puzzle {
+  rows = List.filled_by(3, row => List.filled_by(3, _ => Height(4 - 2 * row + rng.below(3))))
+  Puzzle {
+    terrain: Terrain { width: 3, rows },
+    cisterns: [0, 2].map(column => Cistern {
+      name: "Well",
+      square: Square { column, row: 2 },
+      share: rng.between(1, 70),
+    }),
+    winds: List.filled_by(2, _ => Wind {
+      from: Direction.all[rng.below(8)],
+      drops: 100,
+      low: rng.between(0, 3),
+      high: rng.between(4, 6),
+    }),
+    net_count: rng.between(2, 3),
+  }
+}
+
+test "the search finds just the layouts that trying them all does" {
+  var rng = random.new(1), winnable = 0
+  for _ in 0..40 {
+    puzzle = tiny_mountain(edit rng)
+    expected = winning_by_trying_all(puzzle)
+    expect in_order(all_winning(puzzle)) == in_order(expected)
+    if not expected.is_empty() { winnable += 1 }
+  }
+
+  expect 15 < winnable < 40
+}
