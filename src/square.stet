@@ -13,6 +13,11 @@ pub spec fn Square.touches(self, other: Square) -> Bool {
   (@column - other.column).abs() + (@row - other.row).abs() == 1
 }
 
+// Whether one step from `other` leads here.
+pub spec fn Square.is_after(self, other: Square, direction: Direction) -> Bool {
+  @column == other.column + direction.column_step and @row == other.row + direction.row_step
+}
+
 pub fn column_name(column: Int) -> Text {
   require column >= 0
 

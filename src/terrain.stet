@@ -22,18 +22,50 @@ pub fn Terrain.height(self, square: Square) -> Height {
 
 // Every square, row by row.
 pub fn Terrain.squares(self) -> List<Square> {
+  claim every square: Square { result.count_of(square) == Int(@has(square)) }
+
   var squares = List<Square>()
   for row in 0..@rows.size {
-    for column in 0..@width { squares.push(Square { column, row }) }
+    invariant every square: Square {
+      squares.count_of(square) == Int(@has(square) and square.row < row)
+    }
+
+    for column in 0..@width {
+      invariant every square: Square {
+        squares.count_of(square) == Int(
+          @has(square) and (square.row < row or (square.row == row and square.column < column))
+        )
+      }
+
+      squares.push(Square { column, row })
+    }
   }
 
   squares
 }
 
+// Whether the squares follow one another across the map, and only stop at its edge.
+pub spec fn Terrain.is_line(self, squares: [Square], toward: Direction) -> Bool {
+  squares.last() is some(last)
+    and (every square in squares { @has(square) })
+    and (every at in 1..squares.size { squares[at].is_after(squares[at - 1], toward) })
+    and not @has(last.step(toward))
+}
+
 // The squares in a straight line from `start` to the edge of the map.
 pub fn Terrain.line(self, start: Square, toward: Direction) -> List<Square> {
+  claim if @has(start) { result.first() == start and @is_line(result, toward) }
+
   var squares = List<Square>(), square = start
   while @has(square) {
+    invariant every each in squares { @has(each) }
+    invariant every at in 1..squares.size { squares[at].is_after(squares[at - 1], toward) }
+    invariant if squares.last() is some(last) {
+      squares[0] == start and square.is_after(last, toward)
+    } else {
+      square == start
+    }
+
     squares.push(square)
     square = square.step(toward)
   }

@@ -1,4 +1,6 @@
 // One wind blowing over the whole map.
+part proofs/lanes
+
 import ./compass { Direction }
 import ./lane { Drops, Percent }
 import ./square { Square }
@@ -42,11 +44,35 @@ fn Wind.grip(self, terrain: Terrain, nets: Nets, square: Square) -> Percent {
   if @wets(terrain.height(square)) { @angle(facing).grip } else { 0 }
 }
 
+// Whether the mist comes onto the map at this square.
+pub spec fn Wind.enters_at(self, terrain: Terrain, square: Square) -> Bool {
+  terrain.has(square) and not terrain.has(square.step(@from))
+}
+
+spec fn Wind.is_lane(self, terrain: Terrain, squares: [Square]) -> Bool {
+  terrain.is_line(squares, @from.opposite()) and @enters_at(terrain, squares[0])
+}
+
 // The straight lines along which the mist crosses the map, each from its upwind end.
 fn Wind.lanes(self, terrain: Terrain) -> List<List<Square>> {
-  terrain.squares()
-    .filter(square => not terrain.has(square.step(@from)))
-    .map(entry => terrain.line(entry, @from.opposite()))
+  claim every squares in result { @is_lane(terrain, squares) }
+  claim result.size == terrain.squares().count(square => @enters_at(terrain, square))
+  claim every square: Square {
+    result.sum(squares => squares.count_of(square)) == Int(terrain.has(square))
+  }
+
+  entries = terrain.squares().filter(square => not terrain.has(square.step(@from)))
+  prove every square: Square { entries.count_of(square) == Int(@enters_at(terrain, square)) }
+  prove every square in entries { @enters_at(terrain, square) }
+  lanes = entries.map(entry => terrain.line(entry, @from.opposite()))
+  prove every at, squares in lanes { @is_lane(terrain, squares) and squares[0] == entries[at] }
+  prove every square: Square {
+    lanes.sum(squares => squares.count_of(square)) == Int(terrain.has(square))
+  } by {
+    lanes_through(self, terrain, entries, lanes, square)
+  }
+
+  lanes
 }
 
 pub fn Gust.caught(self) -> Int { @crossings.sum(crossing => crossing.caught) }
@@ -54,12 +80,22 @@ pub fn Gust.caught(self) -> Int { @crossings.sum(crossing => crossing.caught) }
 pub fn Wind.blow(self, terrain: Terrain, nets: Nets) -> Gust {
   claim result.caught() + result.drifted == result.came_in
   claim result.came_in == @lanes(terrain).size * @drops
+  claim result.came_in == terrain.squares().count(square => @enters_at(terrain, square)) * @drops
+  claim every square: Square {
+    result.crossings.count(crossing => crossing.square == square) == Int(terrain.has(square))
+  }
+
   claim every crossing in result.crossings { nets.has(crossing.square) or crossing.caught == 0 }
 
   lanes = @lanes(terrain)
   var crossings = List<Crossing>(), robberies = List<Robbery>(), drifted = 0
   for done, squares in lanes {
     invariant crossings.sum(crossing => crossing.caught) + drifted == done * @drops
+    invariant every square: Square {
+      crossings.count(crossing => crossing.square == square)
+        == lanes[..done].sum(each => each.count_of(square))
+    }
+
     invariant every crossing in crossings { nets.has(crossing.square) or crossing.caught == 0 }
 
     grips = squares.map(square => @grip(terrain, nets, square))
@@ -76,6 +112,10 @@ fn crossings_of(squares: [Square], passages: [lane.Passage]) -> List<Crossing> {
   require squares.size == passages.size
   claim result.sum(crossing => crossing.caught) == passages.sum(passage => passage.caught)
   claim result.size == squares.size
+  claim every square: Square {
+    result.count(crossing => crossing.square == square) == squares.count_of(square)
+  }
+
   claim every at, crossing in result {
     crossing.square == squares[at] and crossing.caught == passages[at].caught
   }
