@@ -16,7 +16,7 @@ pub data Sifting { passages: List<Passage>, drifted: Drops }
 pub data Theft { robber: Size, victim: Size, drops: Int }
 
 // The drops that get past the first `count` grips.
-spec fn left_after(drops: Int, grips: [Percent], count: Int) -> Int {
+pub spec fn left_after(drops: Int, grips: [Percent], count: Int) -> Int {
   claim if drops >= 0 { 0 <= result <= drops }
 
   if count <= 0 or count > grips.size { return drops }
@@ -24,7 +24,7 @@ spec fn left_after(drops: Int, grips: [Percent], count: Int) -> Int {
   arrived - arrived * grips[count - 1] / 100
 }
 
-spec fn catch_at(drops: Int, grips: [Percent], at: Int) -> Int {
+pub spec fn catch_at(drops: Int, grips: [Percent], at: Int) -> Int {
   left_after(drops, grips, at) * (grips.get(at) else 0) / 100
 }
 

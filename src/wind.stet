@@ -1,5 +1,5 @@
 // One wind blowing over the whole map.
-part proofs/lanes
+part proofs/lanes, proofs/catches
 
 import ./compass { Direction }
 import ./lane { Drops, Percent }
@@ -39,7 +39,38 @@ pub fn Wind.angle(self, facing: Direction) -> Angle {
 
 pub fn Wind.wets(self, height: Height) -> Bool { @low <= height <= @high }
 
+// The next three state the rules for one square, by looking upwind from it. They know nothing of
+// lanes, and repeat the numbers on purpose, so that a slip in the code can't change them too.
+pub spec fn Wind.percent_at(self, terrain: Terrain, nets: Nets, square: Square) -> Int {
+  facing = nets.get(square) else return 0
+  if not (terrain.has(square) and @low <= terrain.height(square) <= @high) { return 0 }
+  if facing.column_step * @from.column_step + facing.row_step * @from.row_step == 0 { return 0 }
+  if facing.column_step * @from.row_step == facing.row_step * @from.column_step { 60 } else { 40 }
+}
+
+pub spec fn Wind.reaching(self, terrain: Terrain, nets: Nets, square: Square) -> Int {
+  decreases max(@depth(terrain, square), 0)
+  claim 0 <= result <= @drops
+
+  if not terrain.has(square) or @enters_at(terrain, square) { return @drops }
+  upwind = square.step(@from)
+  arrived = @reaching(terrain, nets, upwind)
+  arrived - arrived * @percent_at(terrain, nets, upwind) / 100
+}
+
+pub spec fn Wind.caught_at(self, terrain: Terrain, nets: Nets, square: Square) -> Int {
+  @reaching(terrain, nets, square) * @percent_at(terrain, nets, square) / 100
+}
+
+spec fn Wind.is_right(self, terrain: Terrain, nets: Nets, crossing: Crossing) -> Bool {
+  terrain.has(crossing.square)
+    and crossing.arrived == @reaching(terrain, nets, crossing.square)
+    and crossing.caught == @caught_at(terrain, nets, crossing.square)
+}
+
 fn Wind.grip(self, terrain: Terrain, nets: Nets, square: Square) -> Percent {
+  claim result == @percent_at(terrain, nets, square)
+
   facing = nets.get(square) else return 0
   if @wets(terrain.height(square)) { @angle(facing).grip } else { 0 }
 }
@@ -85,7 +116,13 @@ pub fn Wind.blow(self, terrain: Terrain, nets: Nets) -> Gust {
     result.crossings.count(crossing => crossing.square == square) == Int(terrain.has(square))
   }
 
+  claim every crossing in result.crossings { @is_right(terrain, nets, crossing) }
+
+  // Nothing is caught without a net, or by one that the mist doesn't touch.
   claim every crossing in result.crossings { nets.has(crossing.square) or crossing.caught == 0 }
+  claim every crossing in result.crossings {
+    @low <= terrain.height(crossing.square) <= @high or crossing.caught == 0
+  }
 
   lanes = @lanes(terrain)
   var crossings = List<Crossing>(), robberies = List<Robbery>(), drifted = 0
@@ -96,9 +133,17 @@ pub fn Wind.blow(self, terrain: Terrain, nets: Nets) -> Gust {
         == lanes[..done].sum(each => each.count_of(square))
     }
 
-    invariant every crossing in crossings { nets.has(crossing.square) or crossing.caught == 0 }
+    invariant every crossing in crossings { @is_right(terrain, nets, crossing) }
 
     grips = squares.map(square => @grip(terrain, nets, square))
+    prove @are_grips(terrain, nets, squares, grips)
+    prove every at, square in squares {
+      @reaching(terrain, nets, square) == lane.left_after(@drops, grips, at)
+        and @caught_at(terrain, nets, square) == lane.catch_at(@drops, grips, at)
+    } by {
+      lane_agrees(self, terrain, nets, squares, grips, at)
+    }
+
     sifting = lane.sift(@drops, grips)
     crossings.append(crossings_of(squares, sifting.passages))
     robberies.append(robberies_in(squares, @drops, grips))
@@ -117,7 +162,9 @@ fn crossings_of(squares: [Square], passages: [lane.Passage]) -> List<Crossing> {
   }
 
   claim every at, crossing in result {
-    crossing.square == squares[at] and crossing.caught == passages[at].caught
+    crossing.square == squares[at]
+      and crossing.arrived == passages[at].arrived
+      and crossing.caught == passages[at].caught
   }
 
   var crossings = List<Crossing>()
