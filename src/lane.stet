@@ -48,7 +48,7 @@ pub fn sift(drops: Drops, grips: [Percent]) -> Sifting {
 }
 
 // What the net at `victim` gains if the one at `robber` is taken down.
-spec fn gain(drops: Int, grips: [Percent], robber: Int, victim: Int) -> Int {
+pub spec fn gain(drops: Int, grips: [Percent], robber: Int, victim: Int) -> Int {
   if not (0 <= robber < grips.size) { return 0 }
   catch_at(drops, grips.with_item_at(robber, 0), victim) - catch_at(drops, grips, victim)
 }
@@ -67,6 +67,11 @@ pub fn thefts_by(drops: Drops, grips: [Percent], robber: Size) -> List<Theft> {
     if gain(drops, grips, robber, victim) > 0 { result.any(theft => theft.victim == victim) }
   }
 
+  claim every victim in 0..grips.size {
+    result.count(theft => theft.victim == victim)
+      == Int(victim > robber and gain(drops, grips, robber, victim) > 0)
+  }
+
   var others = copy grips
   others[robber] = 0
   with_robber = sift(drops, grips).passages
@@ -74,6 +79,11 @@ pub fn thefts_by(drops: Drops, grips: [Percent], robber: Size) -> List<Theft> {
 
   var thefts = List<Theft>()
   for victim in robber + 1..grips.size {
+    invariant every other in 0..grips.size {
+      thefts.count(theft => theft.victim == other)
+        == Int(robber < other < victim and gain(drops, grips, robber, other) > 0)
+    }
+
     lost = without_robber[victim].caught - with_robber[victim].caught
     if lost > 0 { thefts.push(Theft { robber, victim, drops: lost }) }
   }
@@ -82,16 +92,16 @@ pub fn thefts_by(drops: Drops, grips: [Percent], robber: Size) -> List<Theft> {
 }
 
 // So the thefts that are listed are all that a net does to the others.
-pub proof fn a_net_only_robs_downwind(drops: Drops, grips: [Percent], robber: Size, other: Size) {
-  require robber < grips.size and other < grips.size
+pub proof fn a_net_only_robs_downwind(drops: Drops, grips: [Percent], robber: Int, other: Int) {
+  require 0 <= robber < grips.size and 0 <= other < grips.size
   claim if other < robber { gain(drops, grips, robber, other) == 0 }
   claim if other > robber { gain(drops, grips, robber, other) >= 0 }
 
   mist_without(drops, grips, robber, other)
 }
 
-proof fn mist_without(drops: Drops, grips: [Percent], robber: Size, count: Size) {
-  require robber < grips.size and count <= grips.size
+proof fn mist_without(drops: Drops, grips: [Percent], robber: Int, count: Int) {
+  require 0 <= robber < grips.size and 0 <= count <= grips.size
   claim left_after(drops, grips.with_item_at(robber, 0), count) >= left_after(drops, grips, count)
   claim if count <= robber {
     left_after(drops, grips.with_item_at(robber, 0), count) == left_after(drops, grips, count)

@@ -1,5 +1,5 @@
 // One wind blowing over the whole map.
-part proofs/lanes, proofs/catches
+part proofs/lanes, proofs/catches, proofs/robberies
 
 import ./compass { Direction }
 import ./lane { Drops, Percent }
@@ -60,6 +60,41 @@ pub spec fn Wind.reaching(self, terrain: Terrain, nets: Nets, square: Square) ->
 
 pub spec fn Wind.caught_at(self, terrain: Terrain, nets: Nets, square: Square) -> Int {
   @reaching(terrain, nets, square) * @percent_at(terrain, nets, square) / 100
+}
+
+pub spec fn taken_down(nets: Nets, square: Square) -> Nets {
+  claim every other: Square {
+    result.get(other) == if other == square { none } else { nets.get(other) }
+  }
+
+  var others = copy nets
+  _ = others.swap_remove(square)
+  others
+}
+
+// How much more is caught at `victim` once any net at `robber` is taken down.
+pub spec fn Wind.gain(self, terrain: Terrain, nets: Nets, robber: Square, victim: Square) -> Int {
+  @caught_at(terrain, taken_down(nets, robber), victim) - @caught_at(terrain, nets, victim)
+}
+
+// Whether some number of steps toward where the wind comes from lead from `other` to `square`.
+pub spec fn Wind.is_upwind(self, square: Square, other: Square) -> Bool {
+  steps = max((square.column - other.column).abs(), (square.row - other.row).abs())
+  steps > 0
+    and square.column == other.column + steps * @from.column_step
+    and square.row == other.row + steps * @from.row_step
+}
+
+spec fn Wind.is_fair(self, terrain: Terrain, nets: Nets, robbery: Robbery) -> Bool {
+  nets.has(robbery.robber)
+    and nets.has(robbery.victim)
+    and @is_upwind(robbery.robber, robbery.victim)
+    and robbery.drops == @gain(terrain, nets, robbery.robber, robbery.victim)
+    and robbery.drops > 0
+}
+
+spec fn times_blamed(robberies: [Robbery], robber: Square, victim: Square) -> Int {
+  robberies.count(robbery => robbery.robber == robber and robbery.victim == victim)
 }
 
 spec fn Wind.is_right(self, terrain: Terrain, nets: Nets, crossing: Crossing) -> Bool {
@@ -124,6 +159,15 @@ pub fn Wind.blow(self, terrain: Terrain, nets: Nets) -> Gust {
     @low <= terrain.height(crossing.square) <= @high or crossing.caught == 0
   }
 
+  // Each robbery is real, and whenever one net changes another's catch, that's listed once.
+  claim every robbery in result.robberies { @is_fair(terrain, nets, robbery) }
+  claim every robber: Square {
+    every victim: Square {
+      times_blamed(result.robberies, robber, victim)
+        == Int(robber != victim and @gain(terrain, nets, robber, victim) != 0)
+    }
+  }
+
   lanes = @lanes(terrain)
   var crossings = List<Crossing>(), robberies = List<Robbery>(), drifted = 0
   for done, squares in lanes {
@@ -134,6 +178,17 @@ pub fn Wind.blow(self, terrain: Terrain, nets: Nets) -> Gust {
     }
 
     invariant every crossing in crossings { @is_right(terrain, nets, crossing) }
+    invariant every robbery in robberies { @is_fair(terrain, nets, robbery) }
+    invariant every robber: Square {
+      every victim: Square {
+        times_blamed(robberies, robber, victim)
+          == if robber != victim and @gain(terrain, nets, robber, victim) != 0 {
+            lanes[..done].sum(each => each.count_of(victim))
+          } else {
+            0
+          }
+      }
+    }
 
     grips = squares.map(square => @grip(terrain, nets, square))
     prove @are_grips(terrain, nets, squares, grips)
@@ -146,7 +201,23 @@ pub fn Wind.blow(self, terrain: Terrain, nets: Nets) -> Gust {
 
     sifting = lane.sift(@drops, grips)
     crossings.append(crossings_of(squares, sifting.passages))
-    robberies.append(robberies_in(squares, @drops, grips))
+    proof lane_never_repeats(self, terrain, squares)
+    found = robberies_in(squares, @drops, grips)
+    proof lane_is_fair(self, terrain, nets, squares, grips, found)
+    prove every robber: Square {
+      every victim: Square {
+        times_blamed(found, robber, victim)
+          == if robber != victim and @gain(terrain, nets, robber, victim) != 0 {
+            squares.count_of(victim)
+          } else {
+            0
+          }
+      }
+    } by {
+      lane_blames_once(self, terrain, nets, squares, grips, found, robber, victim)
+    }
+
+    robberies.append(found)
     drifted += sifting.drifted
   }
 
@@ -180,10 +251,32 @@ fn crossings_of(squares: [Square], passages: [lane.Passage]) -> List<Crossing> {
 }
 
 fn robberies_in(squares: [Square], drops: Drops, grips: [Percent]) -> List<Robbery> {
+  proved require squares.size == grips.size and squares.all_distinct(square => square)
+  claim lists_thefts(result, squares, drops, grips, grips.size)
+
   var robberies = List<Robbery>()
   for at, grip in grips {
-    if grip == 0 { continue }
-    for theft in lane.thefts_by(drops, grips, at) {
+    invariant lists_thefts(robberies, squares, drops, grips, at)
+
+    if grip == 0 {
+      prove identical(grips.with_item_at(at, 0), grips)
+      continue
+    }
+
+    thefts = lane.thefts_by(drops, grips, at)
+    for done, theft in thefts {
+      invariant every robbery in robberies { is_theft(robbery, squares, drops, grips) }
+      invariant every robber in 0..squares.size {
+        every victim in 0..squares.size {
+          times_blamed(robberies, squares[robber], squares[victim])
+            == if robber == at {
+              thefts[..done].count(each => each.victim == victim)
+            } else {
+              Int(robber < at and robber < victim and lane.gain(drops, grips, robber, victim) > 0)
+            }
+        }
+      }
+
       robberies.push(Robbery {
         robber: squares[at],
         victim: squares[theft.victim],

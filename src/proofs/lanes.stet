@@ -86,3 +86,14 @@ proof fn lanes_through(
     count_in_lane(wind, terrain, last, square)
   }
 }
+
+proof fn lane_never_repeats(wind: Wind, terrain: Terrain, squares: [Square]) {
+  require wind.is_lane(terrain, squares)
+  claim squares.all_distinct(square => square)
+
+  prove every at in 0..squares.size {
+    wind.depth(terrain, squares[at]) == wind.depth(terrain, squares[0]) + at
+  } by {
+    lane_has_one_entry(wind, terrain, squares, at)
+  }
+}
