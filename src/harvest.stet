@@ -1,6 +1,9 @@
 // What a layout brings the village in each wind, and whether that wins.
+part proofs/yields
+
 import ./puzzle { Puzzle }
-import ./wind { Gust, Nets, Wind }
+import ./square { Square }
+import ./wind { Crossing, Gust, Nets, Wind }
 
 // What one wind brought. `filled` has the drops in each cistern, in the puzzle's order.
 pub data Harvest { gust: Gust, filled: List<Int>, soaked: Int }
@@ -17,8 +20,21 @@ spec fn has_net_above(puzzle: Puzzle, nets: Nets, cistern: Int) -> Bool {
     }
 }
 
+// What's caught by the nets that drain to the cistern at this position, or with none, to no
+// cistern.
+pub spec fn yield_to(puzzle: Puzzle, wind: Wind, nets: Nets, outlet: Size?) -> Int {
+  nets.keys().sum(square => if puzzle.outlet(square) == outlet {
+    wind.caught_at(puzzle.terrain, nets, square)
+  } else {
+    0
+  })
+}
+
 pub fn gather(puzzle: Puzzle, wind: Wind, nets: Nets) -> Harvest {
+  claim result.gust == wind.blow(puzzle.terrain, nets)
   claim result.filled.size == puzzle.cisterns.size
+  claim every at, drops in result.filled { drops == yield_to(puzzle, wind, nets, at) }
+  claim result.soaked == yield_to(puzzle, wind, nets, none)
   claim result.filled.sum() + result.soaked == result.gust.caught()
   claim result.filled.sum() + result.soaked + result.gust.drifted == result.gust.came_in
   claim if nets.is_empty() {
@@ -33,6 +49,8 @@ pub fn gather(puzzle: Puzzle, wind: Wind, nets: Nets) -> Harvest {
   for done, crossing in gust.crossings {
     invariant filled.size == puzzle.cisterns.size
     invariant filled.sum() + soaked == gust.crossings[..done].sum(each => each.caught)
+    invariant every at, drops in filled { drops == credited(puzzle, gust.crossings[..done], at) }
+    invariant soaked == credited(puzzle, gust.crossings[..done], none)
     invariant if nets.is_empty() {
       every drops in filled { drops == 0 }
     }
@@ -44,6 +62,12 @@ pub fn gather(puzzle: Puzzle, wind: Wind, nets: Nets) -> Harvest {
       some(cistern) => filled[cistern] += crossing.caught
       none => soaked += crossing.caught
     }
+  }
+
+  prove every outlet: Size? {
+    credited(puzzle, gust.crossings, outlet) == yield_to(puzzle, wind, nets, outlet)
+  } by {
+    credited_by_net(puzzle, wind, nets, gust.crossings, outlet)
   }
 
   Harvest { gust, filled, soaked }
@@ -67,6 +91,11 @@ pub fn judge(puzzle: Puzzle, nets: Nets) -> Verdict {
   claim every at, wind in puzzle.winds { result.harvests[at] == gather(puzzle, wind, nets) }
   claim result.is_win == every harvest in result.harvests {
     every at, cistern in puzzle.cisterns { harvest.filled[at] >= cistern.share }
+  }
+
+  // The same rule again, from nothing but the puzzle and the nets.
+  claim result.is_win == every wind in puzzle.winds {
+    every at, cistern in puzzle.cisterns { yield_to(puzzle, wind, nets, at) >= cistern.share }
   }
 
   // The village is never said to drink from a bare mountain.

@@ -26,6 +26,11 @@ pub data Puzzle {
 pub data Course { squares: List<Square>, cistern: Size? }
 
 pub fn Puzzle.cistern_at(self, square: Square) -> Size? {
+  claim match result {
+    some(at) => at < @cisterns.size and @cisterns[at].square == square
+    none => every cistern in @cisterns { cistern.square != square }
+  }
+
   @cisterns.find_where(cistern => cistern.square == square)
 }
 
@@ -36,10 +41,32 @@ pub spec fn runs_downhill(terrain: Terrain, squares: [Square]) -> Bool {
   }
 }
 
+pub spec fn takes_steepest_way(terrain: Terrain, squares: [Square]) -> Bool {
+  every at in 1..squares.size {
+    terrain.has(squares[at - 1])
+      and terrain.downhill(squares[at - 1]) is some(way)
+      and squares[at].is_after(squares[at - 1], way)
+  }
+}
+
+// The position of the cistern that a square drains to, if there is one.
+pub spec fn Puzzle.outlet(self, square: Square) -> Size? {
+  decreases if @terrain.has(square) { @terrain.height(square) } else { 0 }
+
+  if not @terrain.has(square) { return none }
+  if @cistern_at(square) is some(cistern) { return cistern }
+  way = @terrain.downhill(square) else return none
+  @outlet(square.step(way))
+}
+
 pub fn Puzzle.course(self, from: Square) -> Course {
   require @terrain.has(from)
   claim terminates
   claim result.squares.first() == from and runs_downhill(@terrain, result.squares)
+
+  // Each step takes the steepest way down.
+  claim takes_steepest_way(@terrain, result.squares)
+  claim result.cistern == @outlet(from)
 
   // It stops at the first cistern that it meets, and otherwise only where it can't go down.
   claim every at in 0..result.squares.size - 1 { @cistern_at(result.squares[at]) is none }
@@ -57,6 +84,7 @@ pub fn Puzzle.course(self, from: Square) -> Course {
     invariant squares.first() == from and squares.last() == here
     invariant runs_downhill(@terrain, squares) and @terrain.height(here) <= @terrain.height(from)
     invariant every at in 0..squares.size - 1 { @cistern_at(squares[at]) is none }
+    invariant takes_steepest_way(@terrain, squares) and @outlet(here) == @outlet(from)
     decreases @terrain.height(here)
 
     if @cistern_at(here) is some(cistern) { return Course { squares, cistern } }

@@ -87,6 +87,16 @@ pub fn Terrain.downhill(self, from: Square) -> Direction? {
     }
   }
 
+  // Of two that are equally low, it takes the first that's met going clockwise from north.
+  claim if result is some(way) {
+    every other: Direction {
+      to = from.step(other)
+      if from.touches(to) and @has(to) and Int(other) < Int(way) {
+        @height(to) > @height(from.step(way))
+      }
+    }
+  }
+
   var steepest: Direction? = none, lowest = @height(from)
   for side in sides {
     neighbor = from.step(side)

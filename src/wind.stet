@@ -97,7 +97,7 @@ spec fn times_blamed(robberies: [Robbery], robber: Square, victim: Square) -> In
   robberies.count(robbery => robbery.robber == robber and robbery.victim == victim)
 }
 
-spec fn Wind.is_right(self, terrain: Terrain, nets: Nets, crossing: Crossing) -> Bool {
+pub spec fn Wind.is_right(self, terrain: Terrain, nets: Nets, crossing: Crossing) -> Bool {
   terrain.has(crossing.square)
     and crossing.arrived == @reaching(terrain, nets, crossing.square)
     and crossing.caught == @caught_at(terrain, nets, crossing.square)
