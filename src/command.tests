@@ -14,6 +14,12 @@ test "a move may turn the net" {
   expect parse("move c2 d3 e") == :carry(at("c2"), at("d3"), :e)
 }
 
+test "some commands have a second name" {
+  expect parse(each("look", "map")) == :look
+  expect parse(each("help", "?")) == :help
+  expect parse(each("quit", "exit")) == :quit
+}
+
 test "a slip gets advice" {
   expect advice("hang c2") == "Write it like this: hang c2 nw"
   expect advice("b4") == "Write it like this: b4 nw"

@@ -1,5 +1,7 @@
-import ./samples { hillside, nets_at }
-import ./wind { Angle }
+import random
+import ./compass { Direction }
+import ./samples { at, hillside, nets_at }
+import ./wind { Angle, Nets }
 
 fn after(lines: [Str]) -> Game {
   var game = Game.new([hillside()])
@@ -18,9 +20,15 @@ test "each change shows the new yields, and the last net wins" {
 test "a refused command says why, and changes nothing" {
   var game = after(["b1 nw"])
   expect game.respond("z9 w") == ["z9 is off the map."]
+  expect game.respond("a3 w") == ["A net can't stand on the cistern at a3."]
   expect game.respond("remove a1") == ["There's no net at a1."]
   expect game.respond("wind 3") == ["There's no wind 3. This mountain has 2 winds."]
   expect game.board().nets == nets_at([("b1", :nw)])
+}
+
+test "a net can't be moved onto another" {
+  var game = after(["b1 nw", "c1 w"])
+  expect game.respond("move b1 c1") == ["There's already a net at c1."]
 }
 
 test "undo takes back one real change at a time" {
@@ -98,4 +106,77 @@ test "whatever is typed, undo leads back to a bare mountain" (lines: List<(u8, u
 
   for _ in 0..=lines.size { _ = game.respond("undo") }
   expect game.board().nets.is_empty()
+}
+
+// A plain model of one hillside's nets and undo, which calls nothing of the board's.
+type Model { nets: Nets = Map(), past: List<Nets> = [] }
+
+const ground: List<Text> = ["b1", "c1", "c2"]
+
+fn Model.become(edit self, take nets: Nets) {
+  if nets != @nets and nets.size <= 2 { @past.push(replace(edit @nets, nets)) }
+}
+
+// Makes a random change, which may be one that's refused, and returns the line that asks for it.
+fn Model.play(edit self, edit rng: random.Rng) -> Text {
+  names = ground + ["a3", "e1"]  // The last two are a cistern, and a square that's off the map.
+  from = names[rng.below(names.size)]
+  to = names[rng.below(names.size)]
+  facing = [Direction.nw, :se, :w][rng.below(3)]
+  var nets = copy @nets
+  match rng.below(10) {
+    0..=3 => {
+      nets[at(to)] = facing
+      if ground.has(to) { @become(nets) }
+      "hang {to} {facing.label}"
+    }
+    4..=6 => {
+      turns = rng.below(2) == 0
+      if nets.swap_remove(at(from)) is some(faced) and ground.has(to) and not nets.has(at(to)) {
+        nets[at(to)] = if turns { facing } else { faced }
+        @become(nets)
+      }
+
+      "move {from} {to} {if turns { facing.label } else { "" }}"
+    }
+    7 => {
+      _ = nets.swap_remove(at(from))
+      @become(nets)
+      "remove {from}"
+    }
+    8 => {
+      if @past.pop() is some(earlier) { @nets = earlier }
+      "undo"
+    }
+    else => {
+      @become(Map())
+      "clear"
+    }
+  }
+}
+
+// Of the layouts that are played here, only slanting nets at b1 and c2 win.
+fn Model.is_won(self) -> Bool {
+  ["b1", "c2"].all(name => @nets.get(at(name)) is some(:nw | :se))
+}
+
+test "a long sitting on two mountains matches a plain model" {
+  var rng = random.new(1), game = Game.new([hillside(), hillside()])
+  var models = [Model {}, Model {}], current = 0, wins = 0
+  for _ in 0..2000 {
+    if rng.below(10) == 0 {
+      current = rng.below(2)
+      _ = game.respond("mountain {current + 1}")
+    }
+
+    _ = game.respond(models[current].play(edit rng))
+    expect game.respond("mountains").map(line => line.ends_with("(won)"))
+      == models.map(model => model.is_won())
+    expect game.respond("look").any(line => line.ends_with("The village drinks!"))
+      == models[current].is_won()
+    expect game.attempts.map(attempt => attempt.board.nets) == models.map(model => model.nets)
+    if models[current].is_won() { wins += 1 }
+  }
+
+  expect wins > 20
 }
