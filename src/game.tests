@@ -1,5 +1,6 @@
 import random
 import ./compass { Direction }
+import ./mountains
 import ./samples { at, hillside, nets_at }
 import ./wind { Angle, Nets }
 
@@ -15,6 +16,43 @@ test "each change shows the new yields, and the last net wins" {
   expect game.respond("c1 nw").has("* In wind 1, b1 starves c1 of 16 drops, and Goats is 16 short.")
   expect game.respond("move c1 c2").last()
     == "Every cistern gets its share in every wind. The village drinks!"
+}
+
+test "the whole screen is as README.md shows it, and look shows it again" {
+  var game = Game.new(mountains.all())
+  _ = game.respond("b2 w")
+  screen = game.respond("d2 w")
+  expect screen.join("\n") == """
+    Heights and nets     Where water runs
+       a  b  c  d  e        a  b  c  d  e
+    1  3  5  6  5  3     1  ·  ·← ·→ ·→ ·
+    2  4  8| 9  8| 4     2  w↓ w← ·↑ g→ g↓
+    3  2  6  6  7  2     3  w↓ w← g↓ g→ g↓
+    4  0W 3  4  3  1G    4  W  w← g→ g→ G
+
+    Wind                       1
+      blows from               W
+      mist at heights        7-9
+      drops in each lane     100
+    Came in                  400
+    Drifted away             316
+    Caught                    84
+      b2 facing W, to Well    60
+      d2 facing W, to Goats   24*
+    Well needs 60             60
+    Goats needs 60            24!
+
+    * In wind 1, b2 starves d2 of 36 drops, and Goats is 36 short.
+    ! Goats goes short in wind 1.
+    All your nets are up. Try moving or turning one.
+    """
+  expect game.respond("look") == screen
+}
+
+test "a mountain begins with its story" {
+  var game = Game.new([Puzzle { ..hillside(), story: ["It's dry.", "Very dry."] }])
+  expect game.respond("mountain 1")
+    == ["== Mountain 1 of 1: Hillside ==", "It's dry.", "Very dry.", ""] + game.respond("look")
 }
 
 test "a refused command says why, and changes nothing" {
@@ -44,9 +82,17 @@ test "a wind's scene ends with its account" {
   expect game.respond("wind 2").last() == "40 caught + 360 drifted away = 400 that came in."
 }
 
-test "a wind's scene begins with where it blows from" {
-  var game = after([])
-  expect game.respond("wind 2").first() == "Wind 2 blows from the N, with mist at heights 6 to 9."
+test "a wind's scene draws that wind's mist" {
+  var game = after(["b1 nw"])
+  expect game.respond("wind 2").join("\n").starts_with("""
+    Wind 2 blows from the N, with mist at heights 6 to 9.
+
+    Heights and nets    Drops in the mist ↓
+       a  b  c  d              a    b    c    d
+    1  7  8/ 8  8         1  100  100/ 100  100
+    2  5  6  6  6         2    ·   60  100  100
+    3  1W 3  2G 1         3    ·W   ·    ·G   ·
+    """)
   expect game.respond("wind 0") == ["There's no wind 0. This mountain has 2 winds."]
 }
 

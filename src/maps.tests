@@ -56,3 +56,8 @@ test "the mist's arrow points the way that it blows" {
 
   expect arrows == ["N ↓", "NE ↙", "E ←", "SE ↖", "S ↑", "SW ↗", "W →", "NW ↘"]
 }
+
+test "drawings only stand side by side within 80 columns" {
+  expect side_by_side(["a".repeat(38)], ["↓".repeat(38)]).size == 1
+  expect side_by_side(["a".repeat(38)], ["↓".repeat(39)]).size == 3
+}

@@ -18,6 +18,10 @@ test "a story and an answer are kept" {
   expect puzzle.answer == nets_at([("b1", :nw), ("c2", :nw)])
 }
 
+test "the title may be left out" {
+  expect parse(hillside_file.replace("title Hillside", "")).title == "Untitled"
+}
+
 test "a mistake says which line it's on" {
   expect parse("# A comment\n\nnets many") fails Mistake { line_number: some(3), .. }
 }

@@ -49,6 +49,41 @@ test "a layout can win in spite of a robbery" {
     """)
 }
 
+test "a cistern that's one drop short is starved, in each wind that it's short" {
+  var puzzle = Puzzle { ..hillside(), net_count: 4 }
+  puzzle.cisterns[1].share = 25
+  puzzle.winds = [puzzle.winds[0], puzzle.winds[0], Wind { from: :s, drops: 50, low: 6, high: 6 }]
+  var board = Board.new(puzzle)
+  for name in ["d2", "c1", "b2", "b1"] {
+    board.hang(at(name), if name == "d2" { :w } else { :nw })
+  }
+
+  expect summary(board, judge(puzzle, board.nets)).join("\n") == """
+    Wind                            1     2     3
+      blows from                    W     W     S
+      mist at heights             5-9   5-9   6-6
+      drops in each lane          100   100    50
+    Came in                       300   300   200
+    Drifted away                  160   160   180
+    Caught                        140   140    20
+      b1 facing NW, to Well        40    40     0
+      c1 facing NW, to Goats       24*   24*    0
+      b2 facing NW, to Well        40    40    20
+      d2 facing W, to no cistern   36*   36*    0
+    Well needs 40                  80    80    20!
+    Goats needs 25                 24!   24!    0!
+    Soaked away                    36    36     0
+
+    * In wind 1, b1 starves c1 of 16 drops, and Goats is 1 short.
+    * In wind 1, b2 robs d2 of 24 drops, which would only soak away.
+    * In wind 2, b1 starves c1 of 16 drops, and Goats is 1 short.
+    * In wind 2, b2 robs d2 of 24 drops, which would only soak away.
+    ! Well goes short in wind 3.
+    ! Goats goes short in winds 1, 2 and 3.
+    All your nets are up. Try moving or turning one.
+    """
+}
+
 test "the summary counts the nets that are left" {
   expect summary_of([("b1", :w), ("c2", :nw)])
     .ends_with("! Well goes short in wind 2.\nYou have 1 net left to hang.")
