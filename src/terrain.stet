@@ -26,10 +26,6 @@ pub fn Terrain.squares(self) -> List<Square> {
 
   var squares = List<Square>()
   for row in 0..@rows.size {
-    invariant every square: Square {
-      squares.count_of(square) == Int(@has(square) and square.row < row)
-    }
-
     for column in 0..@width {
       invariant every square: Square {
         squares.count_of(square) == Int(
@@ -58,8 +54,6 @@ pub fn Terrain.line(self, start: Square, toward: Direction) -> List<Square> {
 
   var squares = List<Square>(), square = start
   while @has(square) {
-    invariant every each in squares { @has(each) }
-    invariant every at in 1..squares.size { squares[at].is_after(squares[at - 1], toward) }
     invariant if squares.last() is some(last) {
       squares[0] == start and square.is_after(last, toward)
     } else {

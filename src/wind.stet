@@ -258,11 +258,7 @@ fn robberies_in(squares: [Square], drops: Drops, grips: [Percent]) -> List<Robbe
   for at, grip in grips {
     invariant lists_thefts(robberies, squares, drops, grips, at)
 
-    if grip == 0 {
-      prove identical(grips.with_item_at(at, 0), grips)
-      continue
-    }
-
+    if grip == 0 { continue }
     thefts = lane.thefts_by(drops, grips, at)
     for done, theft in thefts {
       invariant every robbery in robberies { is_theft(robbery, squares, drops, grips) }

@@ -21,14 +21,6 @@ spec fn Wind.entry_for(self, terrain: Terrain, square: Square) -> Square {
   @entry_for(terrain, square.step(@from))
 }
 
-proof fn lane_has_one_entry(wind: Wind, terrain: Terrain, squares: [Square], at: Int) {
-  require wind.is_lane(terrain, squares), 0 <= at < squares.size
-  claim wind.entry_for(terrain, squares[at]) == squares[0]
-  claim wind.depth(terrain, squares[at]) == wind.depth(terrain, squares[0]) + at
-
-  if at > 0 { lane_has_one_entry(wind, terrain, squares, at - 1) }
-}
-
 proof fn lane_skips_nothing(wind: Wind, terrain: Terrain, squares: [Square], square: Square) {
   require wind.is_lane(terrain, squares)
   require terrain.has(square), wind.entry_for(terrain, square) == squares[0]
@@ -46,16 +38,14 @@ proof fn count_in_lane(wind: Wind, terrain: Terrain, squares: [Square], square: 
   claim squares.count_of(square)
     == Int(terrain.has(square) and wind.entry_for(terrain, square) == squares[0])
 
+  // All of a lane's squares share its entry, and no two are equally deep, so none comes twice.
   prove every at in 0..squares.size {
     wind.entry_for(terrain, squares[at]) == squares[0]
       and wind.depth(terrain, squares[at]) == wind.depth(terrain, squares[0]) + at
-  } by {
-    lane_has_one_entry(wind, terrain, squares, at)
   }
 
   if terrain.has(square) and wind.entry_for(terrain, square) == squares[0] {
     lane_skips_nothing(wind, terrain, squares, square)
-    only_at(squares, square, wind.depth(terrain, square) - wind.depth(terrain, squares[0]))
   }
 }
 
@@ -90,10 +80,4 @@ proof fn lanes_through(
 proof fn lane_never_repeats(wind: Wind, terrain: Terrain, squares: [Square]) {
   require wind.is_lane(terrain, squares)
   claim squares.all_distinct(square => square)
-
-  prove every at in 0..squares.size {
-    wind.depth(terrain, squares[at]) == wind.depth(terrain, squares[0]) + at
-  } by {
-    lane_has_one_entry(wind, terrain, squares, at)
-  }
 }

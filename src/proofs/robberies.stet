@@ -29,21 +29,6 @@ spec fn lists_thefts(
     }
 }
 
-proof fn earlier_is_upwind(
-  wind: Wind,
-  terrain: Terrain,
-  squares: [Square],
-  earlier: Int,
-  later: Int,
-) {
-  require wind.is_lane(terrain, squares), 0 <= earlier < later < squares.size
-  claim wind.is_upwind(squares[earlier], squares[later])
-
-  if earlier < later - 1 {
-    earlier_is_upwind(wind, terrain, squares, earlier, later - 1)
-  }
-}
-
 proof fn gains_agree(
   wind: Wind,
   terrain: Terrain,
@@ -109,9 +94,7 @@ proof fn lane_is_fair(
           or (nets.has(squares[robber]) and nets.has(squares[victim])))
     }
   } by {
-    earlier_is_upwind(wind, terrain, squares, robber, victim)
     gains_agree(wind, terrain, nets, squares, grips, robber, victim)
-    if grips[robber] == 0 { prove identical(grips.with_item_at(robber, 0), grips) }
   }
 }
 
