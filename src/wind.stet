@@ -1,5 +1,5 @@
 // One wind blowing over the whole map.
-part proofs/lanes, proofs/catches, proofs/robberies
+part wind_rules, proofs/lanes, proofs/catches, proofs/robberies
 
 import ./compass { Direction }
 import ./lane { Drops, Percent }
@@ -39,80 +39,11 @@ pub fn Wind.angle(self, facing: Direction) -> Angle {
 
 pub fn Wind.wets(self, height: Height) -> Bool { @low <= height <= @high }
 
-// The next three state the rules for one square, by looking upwind from it. They know nothing of
-// lanes, and repeat the numbers on purpose, so that a slip in the code can't change them too.
-pub spec fn Wind.percent_at(self, terrain: Terrain, nets: Nets, square: Square) -> Int {
-  facing = nets.get(square) else return 0
-  if not (terrain.has(square) and @low <= terrain.height(square) <= @high) { return 0 }
-  if facing.column_step * @from.column_step + facing.row_step * @from.row_step == 0 { return 0 }
-  if facing.column_step * @from.row_step == facing.row_step * @from.column_step { 60 } else { 40 }
-}
-
-pub spec fn Wind.reaching(self, terrain: Terrain, nets: Nets, square: Square) -> Int {
-  decreases max(@depth(terrain, square), 0)
-  claim 0 <= result <= @drops
-
-  if not terrain.has(square) or @enters_at(terrain, square) { return @drops }
-  upwind = square.step(@from)
-  arrived = @reaching(terrain, nets, upwind)
-  arrived - arrived * @percent_at(terrain, nets, upwind) / 100
-}
-
-pub spec fn Wind.caught_at(self, terrain: Terrain, nets: Nets, square: Square) -> Int {
-  @reaching(terrain, nets, square) * @percent_at(terrain, nets, square) / 100
-}
-
-pub spec fn taken_down(nets: Nets, square: Square) -> Nets {
-  claim every other: Square {
-    result.get(other) == if other == square { none } else { nets.get(other) }
-  }
-
-  var others = copy nets
-  _ = others.swap_remove(square)
-  others
-}
-
-// How much more is caught at `victim` once any net at `robber` is taken down.
-pub spec fn Wind.gain(self, terrain: Terrain, nets: Nets, robber: Square, victim: Square) -> Int {
-  @caught_at(terrain, taken_down(nets, robber), victim) - @caught_at(terrain, nets, victim)
-}
-
-// Whether some number of steps toward where the wind comes from lead from `other` to `square`.
-pub spec fn Wind.is_upwind(self, square: Square, other: Square) -> Bool {
-  steps = max((square.column - other.column).abs(), (square.row - other.row).abs())
-  steps > 0
-    and square.column == other.column + steps * @from.column_step
-    and square.row == other.row + steps * @from.row_step
-}
-
-spec fn Wind.is_fair(self, terrain: Terrain, nets: Nets, robbery: Robbery) -> Bool {
-  nets.has(robbery.robber)
-    and nets.has(robbery.victim)
-    and @is_upwind(robbery.robber, robbery.victim)
-    and robbery.drops == @gain(terrain, nets, robbery.robber, robbery.victim)
-    and robbery.drops > 0
-}
-
-spec fn times_blamed(robberies: [Robbery], robber: Square, victim: Square) -> Int {
-  robberies.count(robbery => robbery.robber == robber and robbery.victim == victim)
-}
-
-pub spec fn Wind.is_right(self, terrain: Terrain, nets: Nets, crossing: Crossing) -> Bool {
-  terrain.has(crossing.square)
-    and crossing.arrived == @reaching(terrain, nets, crossing.square)
-    and crossing.caught == @caught_at(terrain, nets, crossing.square)
-}
-
 fn Wind.grip(self, terrain: Terrain, nets: Nets, square: Square) -> Percent {
   claim result == @percent_at(terrain, nets, square)
 
   facing = nets.get(square) else return 0
   if @wets(terrain.height(square)) { @angle(facing).grip } else { 0 }
-}
-
-// Whether the mist comes onto the map at this square.
-pub spec fn Wind.enters_at(self, terrain: Terrain, square: Square) -> Bool {
-  terrain.has(square) and not terrain.has(square.step(@from))
 }
 
 spec fn Wind.is_lane(self, terrain: Terrain, squares: [Square]) -> Bool {
@@ -163,8 +94,7 @@ pub fn Wind.blow(self, terrain: Terrain, nets: Nets) -> Gust {
   claim every robbery in result.robberies { @is_fair(terrain, nets, robbery) }
   claim every robber: Square {
     every victim: Square {
-      times_blamed(result.robberies, robber, victim)
-        == Int(robber != victim and @gain(terrain, nets, robber, victim) != 0)
+      times_blamed(result.robberies, robber, victim) == Int(@affects(terrain, nets, robber, victim))
     }
   }
 
@@ -179,44 +109,17 @@ pub fn Wind.blow(self, terrain: Terrain, nets: Nets) -> Gust {
 
     invariant every crossing in crossings { @is_right(terrain, nets, crossing) }
     invariant every robbery in robberies { @is_fair(terrain, nets, robbery) }
-    invariant every robber: Square {
-      every victim: Square {
-        times_blamed(robberies, robber, victim)
-          == if robber != victim and @gain(terrain, nets, robber, victim) != 0 {
-            lanes[..done].sum(each => each.count_of(victim))
-          } else {
-            0
-          }
-      }
-    }
+    invariant @blames_within(terrain, nets, robberies, lanes[..done])
 
     grips = squares.map(square => @grip(terrain, nets, square))
-    prove @are_grips(terrain, nets, squares, grips)
-    prove every at, square in squares {
-      @reaching(terrain, nets, square) == lane.left_after(@drops, grips, at)
-        and @caught_at(terrain, nets, square) == lane.catch_at(@drops, grips, at)
-    } by {
-      lane_agrees(self, terrain, nets, squares, grips, at)
-    }
-
+    proof whole_lane_agrees(self, terrain, nets, squares, grips)
     sifting = lane.sift(@drops, grips)
     crossings.append(crossings_of(squares, sifting.passages))
+
     proof lane_never_repeats(self, terrain, squares)
     found = robberies_in(squares, @drops, grips)
     proof lane_is_fair(self, terrain, nets, squares, grips, found)
-    prove every robber: Square {
-      every victim: Square {
-        times_blamed(found, robber, victim)
-          == if robber != victim and @gain(terrain, nets, robber, victim) != 0 {
-            squares.count_of(victim)
-          } else {
-            0
-          }
-      }
-    } by {
-      lane_blames_once(self, terrain, nets, squares, grips, found, robber, victim)
-    }
-
+    proof one_more_lane(self, terrain, nets, lanes[..done], robberies, squares, grips, found)
     robberies.append(found)
     drifted += sifting.drifted
   }

@@ -27,3 +27,19 @@ proof fn lane_agrees(
 
   if at > 0 { lane_agrees(wind, terrain, nets, squares, grips, at - 1) }
 }
+
+proof fn whole_lane_agrees(
+  wind: Wind,
+  terrain: Terrain,
+  nets: Nets,
+  squares: [Square],
+  grips: [Percent],
+) {
+  require wind.is_lane(terrain, squares), wind.are_grips(terrain, nets, squares, grips)
+  claim every at, square in squares {
+    wind.reaching(terrain, nets, square) == lane.left_after(wind.drops, grips, at)
+      and wind.caught_at(terrain, nets, square) == lane.catch_at(wind.drops, grips, at)
+  } by {
+    lane_agrees(wind, terrain, nets, squares, grips, at)
+  }
+}

@@ -112,11 +112,7 @@ proof fn lane_blames_once(
   require squares.all_distinct(square => square)
   require lists_thefts(robberies, squares, wind.drops, grips, grips.size)
   claim times_blamed(robberies, robber, victim)
-    == if robber != victim and wind.gain(terrain, nets, robber, victim) != 0 {
-      squares.count_of(victim)
-    } else {
-      0
-    }
+    == if wind.affects(terrain, nets, robber, victim) { squares.count_of(victim) } else { 0 }
 
   if squares.find(victim) is some(victim_at) {
     only_at(squares, victim, victim_at)
@@ -126,5 +122,51 @@ proof fn lane_blames_once(
     } else {
       no_gain_from_elsewhere(wind, terrain, nets, squares, grips, robber, victim_at)
     }
+  }
+}
+
+// Whether each robbery is listed as many times as these lanes cross its victim.
+spec fn Wind.blames_within(
+  self,
+  terrain: Terrain,
+  nets: Nets,
+  robberies: [Robbery],
+  lanes: [List<Square>],
+) -> Bool {
+  every robber: Square {
+    every victim: Square {
+      times_blamed(robberies, robber, victim)
+        == if @affects(terrain, nets, robber, victim) {
+          lanes.sum(each => each.count_of(victim))
+        } else {
+          0
+        }
+    }
+  }
+}
+
+proof fn one_more_lane(
+  wind: Wind,
+  terrain: Terrain,
+  nets: Nets,
+  lanes: [List<Square>],
+  robberies: [Robbery],
+  squares: List<Square>,
+  grips: [Percent],
+  found: [Robbery],
+) {
+  require wind.blames_within(terrain, nets, robberies, lanes)
+  require wind.is_lane(terrain, squares), wind.are_grips(terrain, nets, squares, grips)
+  require squares.all_distinct(square => square)
+  require lists_thefts(found, squares, wind.drops, grips, grips.size)
+  claim wind.blames_within(terrain, nets, robberies + found, lanes + [squares])
+
+  prove every robber: Square {
+    every victim: Square {
+      times_blamed(found, robber, victim)
+        == if wind.affects(terrain, nets, robber, victim) { squares.count_of(victim) } else { 0 }
+    }
+  } by {
+    lane_blames_once(wind, terrain, nets, squares, grips, found, robber, victim)
   }
 }
