@@ -83,6 +83,8 @@ pub fn Puzzle.course(self, from: Square) -> Course {
   loop {
     invariant squares.first() == from and squares.last() == here
     invariant runs_downhill(@terrain, squares) and @terrain.height(here) <= @terrain.height(from)
+
+    // The water has passed no cistern so far.
     invariant every at in 0..squares.size - 1 { @cistern_at(squares[at]) is none }
     invariant takes_steepest_way(@terrain, squares) and @outlet(here) == @outlet(from)
     decreases @terrain.height(here)

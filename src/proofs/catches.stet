@@ -40,6 +40,7 @@ proof fn whole_lane_agrees(
     wind.reaching(terrain, nets, square) == lane.left_after(wind.drops, grips, at)
       and wind.caught_at(terrain, nets, square) == lane.catch_at(wind.drops, grips, at)
   } by {
+    // Each square follows from the one upwind of it.
     lane_agrees(wind, terrain, nets, squares, grips, at)
   }
 }
