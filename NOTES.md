@@ -17,7 +17,9 @@ SPEC.md is a short brief, so these were decided here. The owner may want them ot
 5. A net only robs nets that are downwind of it, and it's blamed for just the drops that they'd gain
    if I took it down.
 6. I can't hang more nets than I was given, or hang one off the map, on a cistern or on another net.
-7. Every mountain that comes with the game can be won.
+7. Every mountain that comes with the game can be won, and what its story promises is true. Mountain
+   4 can't be won without a robbery, and only one layout wins mountain 7. A net that's turned right
+   round works the same, so that doesn't count as another layout.
 
 ## Other rules that a player would notice
 - A robbery is called "starves" when the victim's cistern goes short in that wind, even if the stolen

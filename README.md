@@ -65,21 +65,39 @@ no other has. A wind brings from 1 to a billion drops to a lane. A file with a m
 with exit code 2.
 
 ## What's proved
-- In every wind, the drops caught plus the drops that drift away equal the drops that came into the
-  lanes. That the lanes cover each square once is only tested.
-- Water only steps to a lower square beside it, and stops at the first cistern or where it can't go
-  down. No cistern gets water unless a net stands at least as high.
-- What's in the cisterns plus what soaked away equals what was caught. That each catch is added to
-  the right cistern is only tested.
-- A layout is judged to win exactly when every cistern has its share in every wind. One with no nets
-  never wins.
-- Within a lane, a net changes nothing upwind, never helps a net downwind, and is blamed for exactly
-  what each of those would gain without it. Turning that into squares of the map is only tested.
-- There are never more nets than were given, and none is off the map or on a cistern. A net that
-  can't be hung, moved or taken down leaves the layout as it was.
+These hold on a map of any size, for every wind and layout.
+- A wind crosses each square once, and brings its drops in at each square of the upwind edge. The
+  drops caught plus the drops that drift away equal the drops that came in.
+- Each net catches just what the rules above say, from its height, its facing and the nets upwind.
+  One that stands above or below the mist catches nothing.
+- Water only steps to the lowest square beside it, with ties as above, and only if that's lower. It
+  stops at the first cistern, or where it can't go down. No cistern is filled from ground below it.
+- Each cistern holds exactly the catches of the nets that drain to it, and the rest soaks away.
+- A layout is judged to win exactly when those catches give every cistern its share in every wind.
+  One with no nets never wins.
+- A robbery names two nets, with the robber upwind of the victim, and just the drops that the victim
+  would gain if the robber were taken down. Whenever one net changes another's catch, that's listed
+  as a robbery, once. So no net helps another, or changes anything upwind or in another lane.
+- There are never more nets than were given, and none is off the map or on a cistern.
+- A net can be hung whenever the ground is open and one is left, turned or taken down wherever one
+  stands, and moved to any open ground that has no other net. It ends up where it was asked to, and
+  a moved net keeps its facing unless it's given another. No other net changes, and nor does the
+  mountain. A change that's refused leaves the layout as it was.
+
+The proofs start from a mountain that has been read and a command that has been understood, and stop
+at the numbers, before they're printed. They're about calls that return, so they don't rule out a
+crash. They also share the compass's table of steps with the code, and the three small functions
+that take a step, say if a square is on the map and look up its height. Those are only tested.
 
 ## What's only tested or checked
-Each cistern's yield, each robbery and the verdict are compared with a slow model on 3,000 random
-mountains. Reading files and commands, undo, hints and all that's printed are tested by example and
-with generated input. A mountain's answer is checked to win each time that its file is read, and the
-tests win all seven by following the hints.
+- Each cistern's yield, each robbery and the verdict are compared with a slow model on 3,000 random
+  mountains. That model shares no code with the game.
+- Typed changes, undo and which mountains count as won are compared with a plain model, over 2,000
+  random commands.
+- Reading files and commands, hints and all that's printed are tested by example and with generated
+  input. That includes whether a robbery is called "starves" or "robs".
+- A mountain's answer is checked to win each time that its file is read, and the tests win all seven
+  by following the hints.
+- A test finds every winning layout of mountains 1, 4 and 7. None of mountain 1's has a robbery, all
+  of mountain 4's do, and mountain 7 has just one. That search skips layouts that can't win, and is
+  compared with trying them all on 40 tiny maps.
