@@ -46,8 +46,6 @@ pub fn gather(puzzle: Puzzle, wind: Wind, nets: Nets) -> Harvest {
 
   gust = wind.blow(puzzle.terrain, nets)
 
-  // Without this step, the proof that no drop is lost takes a long search.
-  prove gust.crossings.sum(each => each.caught) + gust.drifted == gust.came_in
   var filled = List.filled(puzzle.cisterns.size, 0), soaked = 0
   for done, crossing in gust.crossings {
     invariant filled.size == puzzle.cisterns.size

@@ -76,6 +76,9 @@ pub fn Gust.caught(self) -> Int { @crossings.sum(crossing => crossing.caught) }
 
 pub fn Wind.blow(self, terrain: Terrain, nets: Nets) -> Gust {
   claim result.caught() + result.drifted == result.came_in
+
+  // The same without `caught`, so that it holds whatever that does.
+  claim result.crossings.sum(crossing => crossing.caught) + result.drifted == result.came_in
   claim result.came_in == @lanes(terrain).size * @drops
   claim result.came_in == terrain.squares().count(square => @enters_at(terrain, square)) * @drops
   claim every square: Square {
