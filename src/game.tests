@@ -226,3 +226,14 @@ test "a long sitting on two mountains matches a plain model" {
 
   expect wins > 20
 }
+
+// Rounding leaves f5 with 1 drop whichever of the other five is taken down. Alone, it catches 60.
+test "a net that's starved by several others, and by no one of them, is still shown as starved" {
+  var game = Game.new(mountains.all())
+  for line in ["mountain 7", "a5 w", "b5 w", "c5 w", "d5 w", "e5 w"] { _ = game.respond(line) }
+  blame = "a5, b5, c5, d5 and e5 together starve f5 of 59 drops, and Well is 54 short."
+  screen = game.respond("f5 w")
+  expect screen.has("  f5 facing W, to Well     1*    0     40    72")
+  expect screen.has("* In wind 1, {blame}")
+  expect game.respond("wind 1").has("* {blame}")
+}
