@@ -1,6 +1,8 @@
+import random
 import ./compass { Direction }
 import ./harvest { gather, judge }
 import ./samples { at, hillside }
+import ./slow_model { Model, ModelWind, point_of, random_mountain }
 
 fn board_with(nets: [(Str, Direction)]) -> Board {
   var board = Board.new(Puzzle { ..hillside(), net_count: 3 })
@@ -124,4 +126,52 @@ test "one wind's detail explains each net's catch" {
     "c1 meets 100 drops at a slant, and catches 40: c1 > c2 > c3, Goats.",
     "40 caught + 360 drifted away = 400 that came in.",
   ]
+}
+
+// Half of the winds are so thin that rounding decides who is robbed.
+fn random_board(edit rng: random.Rng) -> Board {
+  (puzzle, nets) = random_mountain(edit rng)
+  winds = puzzle.winds.map(wind => Wind {
+    ..wind,
+    drops: if rng.below(2) == 0 { rng.between(1, 9) } else { wind.drops },
+  })
+
+  var board = Board.new(Puzzle { ..puzzle, winds })
+  for square, facing in nets { board.hang(square, facing) }
+  board
+}
+
+test "a net is shown as robbed just when it catches less than it would alone" (seed: u32) {
+  var rng = random.new(seed)
+  for _ in 0..50 {
+    board = random_board(edit rng)
+    puzzle = board.puzzle
+    verdict = judge(puzzle, board.nets)
+    lines = summary(board, verdict)
+    model = Model.new(puzzle, board.nets)
+    for net, facing in board.nets {
+      alone = Model.new(puzzle, Map.of_pairs([(net, facing)]))
+      cells = cells_of(lines, "  {net.name()} facing", puzzle)
+      loss = " {net.name()} of "
+      for number, given in puzzle.winds {
+        wind = ModelWind.new(given)
+        is_robbed = model.caught(wind, point_of(net)) < alone.caught(wind, point_of(net))
+        detail = wind_detail(board, given, verdict.harvests[number])
+        expect cells[number].ends_with("*") == is_robbed
+        expect accusations(lines, number).any(line => line.contains(loss)) == is_robbed
+        expect detail.any(line => line.contains(loss)) == is_robbed
+      }
+    }
+  }
+}
+
+// What the summary's row with this label has under each wind.
+fn cells_of(lines: [Text], label: Str, puzzle: Puzzle) -> List<Text> {
+  found = lines.first_where(line => line.starts_with(label)) else panic("no such row")
+  found.words().list().last_items(puzzle.winds.size).map(word => copy word)
+}
+
+// What the summary says of robberies in the wind at this position.
+fn accusations(lines: [Text], wind: Size) -> List<Text> {
+  lines.filter_map(line => copy try line.strip_prefix("* In wind {wind + 1}, "))
 }

@@ -1,0 +1,108 @@
+// A slow model of the rules in README.md, which calls nothing of the code's. It has no lanes, and
+// looks upwind from each net instead.
+import random
+import ./compass { Direction }
+import ./puzzle { Cistern, Puzzle }
+import ./square { Square }
+import ./terrain { Height, Terrain }
+import ./wind { Nets, Wind }
+
+pub type Model { heights: List<List<Int>>, cisterns: List<Point>, nets: Map<Point, Point> }
+pub type ModelWind { from: Point, drops: Int, low: Int, high: Int }
+pub type Point = (Int, Int)
+
+table point_toward(direction: Direction) -> Point {
+  :n  => (0, -1)
+  :ne => (1, -1)
+  :e  => (1, 0)
+  :se => (1, 1)
+  :s  => (0, 1)
+  :sw => (-1, 1)
+  :w  => (-1, 0)
+  :nw => (-1, -1)
+}
+
+pub fn Model.new(puzzle: Puzzle, nets: Nets) -> Model {
+  Model {
+    heights: puzzle.terrain.rows.map(row => row.map(height => Int(height))),
+    cisterns: puzzle.cisterns.map(cistern => point_of(cistern.square)),
+    nets: Map.of(nets.keys(), square => (point_of(square), point_toward(nets[square]))),
+  }
+}
+
+pub fn ModelWind.new(wind: Wind) -> ModelWind {
+  ModelWind { from: point_toward(wind.from), drops: wind.drops, low: wind.low, high: wind.high }
+}
+
+fn Model.height(self, point: Point) -> Int? { try (try @heights.get(point.1)).get(point.0) }
+
+fn Model.reaching(self, wind: ModelWind, point: Point) -> Int {
+  upwind = (point.0 + wind.from.0, point.1 + wind.from.1)
+  if @height(upwind) is none { return wind.drops }
+  @reaching(wind, upwind) - @caught(wind, upwind)
+}
+
+pub fn Model.caught(self, wind: ModelWind, point: Point) -> Int {
+  (x, y) = @nets.get(point) else return 0
+  if not (@height(point) is some(height) and wind.low <= height <= wind.high) { return 0 }
+  if x * wind.from.0 + y * wind.from.1 == 0 { return 0 }
+  @reaching(wind, point) * (if x * wind.from.1 == y * wind.from.0 { 60 } else { 40 }) / 100
+}
+
+fn Model.outlet(self, point: Point) -> Int? {
+  if @cisterns.find(point) is some(cistern) { return cistern }
+  (x, y) = point
+
+  // This square comes first, so it wins a tie.
+  choices = [point, (x, y - 1), (x + 1, y), (x, y + 1), (x - 1, y)]
+  lowest = try choices.min_by(choice => @height(choice) else Int.max_value())
+  if lowest == point { none } else { @outlet(lowest) }
+}
+
+pub fn Model.filled(self, wind: ModelWind, cistern: Int?) -> Int {
+  @nets.keys().filter(net => @outlet(net) == cistern).sum(net => @caught(wind, net))
+}
+
+pub fn Model.robberies(self, wind: ModelWind) -> Set<(Point, Point, Int)> {
+  var robberies = Set<(Point, Point, Int)>()
+  for robber, _ in @nets {
+    var without = copy self
+    _ = without.nets.swap_remove(robber)
+    for victim, _ in without.nets {
+      gain = without.caught(wind, victim) - @caught(wind, victim)
+      if gain != 0 { robberies.add((robber, victim, gain)) }
+    }
+  }
+
+  robberies
+}
+
+pub fn point_of(square: Square) -> Point { (square.column, square.row) }
+
+// Small, low and crowded, so that ties, shared lanes and wins are all common.
+pub fn random_mountain(edit rng: random.Rng) -> (Puzzle, Nets) {
+  width = rng.between(2, 5)
+  rows = List.filled_by(rng.between(1, 5), _ => List.filled_by(width, _ => Height(rng.below(5))))
+  terrain = Terrain { width, rows }
+  var squares = terrain.squares()
+  rng.shuffle(edit squares)
+
+  cisterns = squares[..rng.between(1, 2)].map(square => Cistern {
+    name: "Well",
+    square,
+    share: rng.between(1, 30),
+  })
+
+  nets = Map.of(
+    squares[cisterns.size..].first_items(rng.below(12)),
+    square => (square, Direction.all[rng.below(8)]),
+  )
+  winds = List.filled_by(rng.between(1, 3), _ => Wind {
+    from: Direction.all[rng.below(8)],
+    drops: rng.between(1, 200),
+    low: rng.between(0, 2),
+    high: rng.between(2, 4),
+  })
+
+  (Puzzle { terrain, cisterns, winds, net_count: 12 }, nets)
+}
