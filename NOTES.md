@@ -15,7 +15,7 @@ SPEC.md is a short brief, so these were decided here. The owner may want them ot
 3. I win when every cistern gets its share under every listed wind, and never otherwise.
 4. Every drop that my nets catch ends up in one place: the cistern below the net, or the ground.
 5. A net only robs nets that are downwind of it, and it's blamed for just the drops that they'd gain
-   if I took it down.
+   if I took it down. A net that catches less than it would alone is always shown as robbed.
 6. I can't hang more nets than I was given, or hang one off the map, on a cistern or on another net.
 7. Every mountain that comes with the game can be won, and what its story promises is true. Mountain
    4 can't be won without a robbery, and only one layout wins mountain 7. A net that's turned right
@@ -26,6 +26,8 @@ SPEC.md is a short brief, so these were decided here. The owner may want them ot
   drops wouldn't be enough to fill it. Otherwise it's "robs".
 - Each robber is blamed as if it alone were taken down, so with two in front of one net, their
   amounts needn't add up to all that it has lost.
+- Rounding can leave a robbed net with nothing to gain from any one net's going. Then all the nets
+  in front of it that aren't edge-on or out of the mist are blamed together, for all that it has lost.
 - Mist that misses a square, because the ground is too high or too low, goes on undiminished.
 - Hanging a net where one already stands turns that net.
 - A layout may win with nets to spare, and needn't match the mountain's answer.

@@ -75,9 +75,12 @@ These hold on a map of any size, for every wind and layout.
 - Each cistern holds exactly the catches of the nets that drain to it, and the rest soaks away.
 - A layout is judged to win exactly when those catches give every cistern its share in every wind.
   One with no nets never wins.
-- A robbery names two nets, with the robber upwind of the victim, and just the drops that the victim
+- A robbery by one net names a robber that's upwind of the victim, and just the drops that the victim
   would gain if the robber were taken down. Whenever one net changes another's catch, that's listed
   as a robbery, once. So no net helps another, or changes anything upwind or in another lane.
+- A net that catches less than it would alone is always listed as robbed. If no one net is to blame,
+  it's listed once, for all that it has lost, as robbed by the nets in front of it. Those are just
+  the ones upwind that are in the mist and not edge-on.
 - There are never more nets than were given, and none is off the map or on a cistern.
 - A net can be hung whenever the ground is open and one is left, turned or taken down wherever one
   stands, and moved to any open ground that has no other net. It ends up where it was asked to, and
@@ -90,7 +93,7 @@ crash. They also share the compass's table of steps with the code, and the three
 that take a step, say if a square is on the map and look up its height. Those are only tested.
 
 ## What's only tested or checked
-- Each cistern's yield, each robbery and the verdict are compared with a slow model on 3,000 random
+- Each cistern's yield, each robbery and the verdict are compared with a slow model on 4,000 random
   mountains. That model shares no code with the game.
 - Typed changes, undo and which mountains count as won are compared with a plain model, over 2,000
   random commands.

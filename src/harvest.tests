@@ -1,6 +1,7 @@
 import random
 import ./samples { hillside, nets_at }
 import ./slow_model { Model, ModelWind, point_of, random_mountain }
+import ./square { Square }
 
 test "a layout wins when each cistern gets exactly its share in each wind" {
   verdict = judge(hillside(), nets_at([("b1", :nw), ("c2", :nw)]))
@@ -24,9 +25,9 @@ test "a catch with no cistern below it soaks away" {
 }
 
 test "yields, robberies and wins match a slow model" {
-  var rng = random.new(1), wins = 0
-  for _ in 0..3000 {
-    (puzzle, nets) = random_mountain(edit rng)
+  var rng = random.new(1), wins = 0, joint_robberies = 0
+  for round in 0..4000 {
+    (puzzle, nets) = random_mountain(edit rng, is_thin: round >= 3000)
     model = Model.new(puzzle, nets)
     verdict = judge(puzzle, nets)
     var is_win = true
@@ -39,9 +40,16 @@ test "yields, robberies and wins match a slow model" {
         if model.filled(wind, position) < cistern.share { is_win = false }
       }
 
-      robberies = harvest.gust.robberies.map(
-        robbery => (point_of(robbery.robber), point_of(robbery.victim), robbery.drops)
-      )
+      robberies = harvest.gust.robberies.map(robbery => {
+        robbers: List<Square> = match robbery.robber {
+          :net(square) => [square]
+          :all_in_front => given.nets_in_front(puzzle.terrain, nets, robbery.victim)
+        }
+
+        (robbers.map(point_of), point_of(robbery.victim), robbery.drops)
+      })
+
+      joint_robberies += robberies.count(robbery => robbery.0.size > 1)
       expect robberies.sorted() == model.robberies(wind).keys().sorted()
     }
 
@@ -49,5 +57,5 @@ test "yields, robberies and wins match a slow model" {
     if is_win { wins += 1 }
   }
 
-  expect wins > 100
+  expect wins > 100 and joint_robberies > 20
 }

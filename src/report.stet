@@ -10,8 +10,9 @@ import ./wind { Robbery, Wind }
 pub fn summary(board: Board, verdict: Verdict) -> List<Text> {
   var lines = yield_table(board, verdict.harvests) + [""]
   for at, harvest in verdict.harvests {
+    wind = board.puzzle.winds[at]
     for robbery in harvest.gust.robberies {
-      lines.push("* In wind {at + 1}, {accusation(board.puzzle, harvest, robbery)}")
+      lines.push("* In wind {at + 1}, {accusation(board, wind, harvest, robbery)}")
     }
   }
 
@@ -45,7 +46,7 @@ pub fn wind_detail(board: Board, wind: Wind, harvest: Harvest) -> List<Text> {
     )
   }
 
-  for robbery in gust.robberies { lines.push("* {accusation(board.puzzle, harvest, robbery)}") }
+  for robbery in gust.robberies { lines.push("* {accusation(board, wind, harvest, robbery)}") }
   lines.push("{gust.caught()} caught + {gust.drifted} drifted away = {gust.came_in} that came in.")
   lines
 }
@@ -111,15 +112,23 @@ fn route(puzzle: Puzzle, from: Square) -> Text {
 }
 
 // A robbery is called starving when the victim's cistern goes short in that wind.
-fn accusation(puzzle: Puzzle, harvest: Harvest, robbery: Robbery) -> Text {
-  robber = robbery.robber.name()
+fn accusation(board: Board, wind: Wind, harvest: Harvest, robbery: Robbery) -> Text {
+  puzzle = board.puzzle
+  (robber, robs, starves) = match robbery.robber {
+    :net(square) => (square.name(), "robs", "starves")
+    :all_in_front => {
+      squares = wind.nets_in_front(puzzle.terrain, board.nets, robbery.victim)
+      ("{listed(squares.map(square => square.name()))} together", "rob", "starve")
+    }
+  }
+
   loss = "{robbery.victim.name()} of {drops(robbery.drops)}"
   cistern = puzzle.course(robbery.victim).cistern
-    else return "{robber} robs {loss}, which would only soak away."
+    else return "{robber} {robs} {loss}, which would only soak away."
   name = puzzle.cisterns[cistern].name
   shortfall = harvest.shortfall(puzzle, cistern)
-  if shortfall == 0 { return "{robber} robs {loss}, but {name} has enough." }
-  "{robber} starves {loss}, and {name} is {shortfall} short."
+  if shortfall == 0 { return "{robber} {robs} {loss}, but {name} has enough." }
+  "{robber} {starves} {loss}, and {name} is {shortfall} short."
 }
 
 fn shortages(puzzle: Puzzle, harvests: [Harvest]) -> List<Text> {
@@ -130,17 +139,20 @@ fn shortages(puzzle: Puzzle, harvests: [Harvest]) -> List<Text> {
       if harvest.shortfall(puzzle, at) > 0 { dry_winds.push("{wind + 1}") }
     }
 
-    last = dry_winds.pop() else continue
-    winds = if dry_winds.is_empty() {
-      "wind {last}"
-    } else {
-      "winds {dry_winds.join(", ")} and {last}"
-    }
-
-    lines.push("! {cistern.name} goes short in {winds}.")
+    if dry_winds.is_empty() { continue }
+    winds = if dry_winds.size == 1 { "wind" } else { "winds" }
+    lines.push("! {cistern.name} goes short in {winds} {listed(dry_winds)}.")
   }
 
   lines
+}
+
+// Joins words as in "a, b and c".
+fn listed(words: [Text]) -> Text {
+  require words.size > 0
+
+  last = words.size - 1
+  if last == 0 { words[0] } else { "{words[..last].join(", ")} and {words[last]}" }
 }
 
 fn outcome(board: Board, verdict: Verdict) -> Text {

@@ -119,6 +119,24 @@ test "one wind's detail follows a thin mist to its last drop, and names the robb
   ]
 }
 
+test "a joint robbery names a net that would take over from another, but not one that's edge-on" {
+  var board = Board.new(Puzzle { ..hillside(), net_count: 4 })
+  for name in ["a1", "b1", "c1", "d1"] {
+    board.hang(at(name), if name == "b1" { :n } else { :w })
+  }
+
+  wind = Wind { from: :w, drops: 2, low: 0, high: 9 }
+  expect wind_detail(board, wind, gather(board.puzzle, wind, board.nets)) == [
+    "a1 meets 2 drops head-on, and catches 1: a1 > a2 > a3, Well.",
+    "b1 meets 1 drop edge-on, and catches none.",
+    "c1 meets 1 drop head-on, and catches none.",
+    "d1 meets 1 drop head-on, and catches none.",
+    "* a1 starves c1 of 1 drop, and Goats is 40 short.",
+    "* a1 and c1 together rob d1 of 1 drop, which would only soak away.",
+    "1 caught + 5 drifted away = 6 that came in.",
+  ]
+}
+
 test "one wind's detail explains each net's catch" {
   expect detail_of(1, [("a2", :n), ("b1", :w), ("c1", :nw)]) == [
     "a2 stands below the mist.",
@@ -128,15 +146,10 @@ test "one wind's detail explains each net's catch" {
   ]
 }
 
-// Half of the winds are so thin that rounding decides who is robbed.
 fn random_board(edit rng: random.Rng) -> Board {
-  (puzzle, nets) = random_mountain(edit rng)
-  winds = puzzle.winds.map(wind => Wind {
-    ..wind,
-    drops: if rng.below(2) == 0 { rng.between(1, 9) } else { wind.drops },
-  })
-
-  var board = Board.new(Puzzle { ..puzzle, winds })
+  is_thin = rng.below(2) == 0
+  (puzzle, nets) = random_mountain(edit rng, is_thin)
+  var board = Board.new(puzzle)
   for square, facing in nets { board.hang(square, facing) }
   board
 }
@@ -149,13 +162,12 @@ test "a net is shown as robbed just when it catches less than it would alone" (s
     verdict = judge(puzzle, board.nets)
     lines = summary(board, verdict)
     model = Model.new(puzzle, board.nets)
-    for net, facing in board.nets {
-      alone = Model.new(puzzle, Map.of_pairs([(net, facing)]))
+    for net, _ in board.nets {
       cells = cells_of(lines, "  {net.name()} facing", puzzle)
       loss = " {net.name()} of "
       for number, given in puzzle.winds {
         wind = ModelWind.new(given)
-        is_robbed = model.caught(wind, point_of(net)) < alone.caught(wind, point_of(net))
+        is_robbed = model.caught(wind, point_of(net)) < model.caught_alone(wind, point_of(net))
         detail = wind_detail(board, given, verdict.harvests[number])
         expect cells[number].ends_with("*") == is_robbed
         expect accusations(lines, number).any(line => line.contains(loss)) == is_robbed

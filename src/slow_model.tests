@@ -63,14 +63,36 @@ pub fn Model.filled(self, wind: ModelWind, cistern: Int?) -> Int {
   @nets.keys().filter(net => @outlet(net) == cistern).sum(net => @caught(wind, net))
 }
 
-pub fn Model.robberies(self, wind: ModelWind) -> Set<(Point, Point, Int)> {
-  var robberies = Set<(Point, Point, Int)>()
-  for robber, _ in @nets {
-    var without = copy self
-    _ = without.nets.swap_remove(robber)
-    for victim, _ in without.nets {
-      gain = without.caught(wind, victim) - @caught(wind, victim)
-      if gain != 0 { robberies.add((robber, victim, gain)) }
+pub fn Model.caught_alone(self, wind: ModelWind, net: Point) -> Int {
+  Model { ..self, nets: Map.of_pairs([(net, @nets[net])]) }.caught(wind, net)
+}
+
+fn Model.in_front(self, wind: ModelWind, point: Point) -> List<Point> {
+  upwind = (point.0 + wind.from.0, point.1 + wind.from.1)
+  if @height(upwind) is none { return [] }
+  can_catch = @nets.has(upwind) and @caught_alone(ModelWind { ..wind, drops: 100 }, upwind) > 0
+  if can_catch { @in_front(wind, upwind) + [upwind] } else { @in_front(wind, upwind) }
+}
+
+// What the victim gains when the robbers are taken down.
+fn Model.gain(self, wind: ModelWind, robbers: [Point], victim: Point) -> Int {
+  var without = copy self
+  without.nets.retain((net, _) => not robbers.has(net))
+  without.caught(wind, victim) - @caught(wind, victim)
+}
+
+// Each robbery has its robbers, its victim and its drops.
+pub fn Model.robberies(self, wind: ModelWind) -> Set<(List<Point>, Point, Int)> {
+  var robberies = Set<(List<Point>, Point, Int)>()
+  for victim, _ in @nets {
+    robbers = @nets.keys().filter(net => net != victim and @gain(wind, [net], victim) != 0)
+    for robber in robbers {
+      robberies.add(([robber], victim, @gain(wind, [robber], victim)))
+    }
+
+    if robbers.is_empty() and @caught(wind, victim) != @caught_alone(wind, victim) {
+      in_front = @in_front(wind, victim)
+      robberies.add((in_front, victim, @gain(wind, in_front, victim)))
     }
   }
 
@@ -79,8 +101,9 @@ pub fn Model.robberies(self, wind: ModelWind) -> Set<(Point, Point, Int)> {
 
 pub fn point_of(square: Square) -> Point { (square.column, square.row) }
 
-// Small, low and crowded, so that ties, shared lanes and wins are all common.
-pub fn random_mountain(edit rng: random.Rng) -> (Puzzle, Nets) {
+// Small, low and crowded, so that ties, shared lanes and wins are all common. In thin mist,
+// rounding often decides who is robbed.
+pub fn random_mountain(edit rng: random.Rng, is_thin: Bool) -> (Puzzle, Nets) {
   width = rng.between(2, 5)
   rows = List.filled_by(rng.between(1, 5), _ => List.filled_by(width, _ => Height(rng.below(5))))
   terrain = Terrain { width, rows }
@@ -99,7 +122,7 @@ pub fn random_mountain(edit rng: random.Rng) -> (Puzzle, Nets) {
   )
   winds = List.filled_by(rng.between(1, 3), _ => Wind {
     from: Direction.all[rng.below(8)],
-    drops: rng.between(1, 200),
+    drops: rng.between(1, if is_thin { 9 } else { 200 }),
     low: rng.between(0, 2),
     high: rng.between(2, 4),
   })

@@ -1,5 +1,5 @@
 // One wind blowing over the whole map.
-part wind_rules, proofs/lanes, proofs/catches, proofs/robberies
+part wind_rules, proofs/lanes, proofs/catches, proofs/robberies, proofs/joint_robberies
 
 import ./compass { Direction }
 import ./lane { Drops, Percent }
@@ -19,7 +19,12 @@ pub table Angle | grip: Percent | words: Str {
 }
 
 pub data Crossing { square: Square, arrived: Drops, caught: Drops }
-pub data Robbery { robber: Square, victim: Square, drops: Int }
+
+// Catches are rounded down, so a net can lose drops to those in front of it and yet gain nothing if
+// any one of them is taken down. Then they're all blamed together.
+pub type Robber = net(Square) | all_in_front
+
+pub data Robbery { robber: Robber, victim: Square, drops: Int }
 
 // All that a wind did. There's a crossing for each square of the map.
 pub data Gust { came_in: Int, drifted: Int, crossings: List<Crossing>, robberies: List<Robbery> }
@@ -101,6 +106,18 @@ pub fn Wind.blow(self, terrain: Terrain, nets: Nets) -> Gust {
     }
   }
 
+  // A net is robbed jointly, once, just when it has lost drops and no one net is to blame.
+  claim every victim: Square {
+    times_blamed_jointly(result.robberies, victim) == Int(@is_robbed_jointly(terrain, nets, victim))
+  }
+
+  // No net loses drops without anyone being blamed.
+  claim every victim: Square {
+    if @loss(terrain, nets, victim) > 0 {
+      result.robberies.any(robbery => robbery.victim == victim)
+    }
+  }
+
   lanes = @lanes(terrain)
   var crossings = List<Crossing>(), robberies = List<Robbery>(), drifted = 0
   for done, squares in lanes {
@@ -112,6 +129,7 @@ pub fn Wind.blow(self, terrain: Terrain, nets: Nets) -> Gust {
 
     invariant every crossing in crossings { @is_right(terrain, nets, crossing) }
     invariant every robbery in robberies { @is_fair(terrain, nets, robbery) }
+    invariant every robbery in robberies { robbery.robber is :net(_) }
     invariant @blames_within(terrain, nets, robberies, lanes[..done])
 
     grips = squares.map(square => @grip(terrain, nets, square))
@@ -127,7 +145,86 @@ pub fn Wind.blow(self, terrain: Terrain, nets: Nets) -> Gust {
     drifted += sifting.drifted
   }
 
+  joint = @joint_robberies(terrain, nets, crossings, robberies)
+  robberies.append(joint)
   Gust { came_in: lanes.size * @drops, drifted, crossings, robberies }
+}
+
+// A robbery for each net that has lost drops, and isn't the victim of any that's been `found`.
+fn Wind.joint_robberies(
+  self,
+  terrain: Terrain,
+  nets: Nets,
+  crossings: [Crossing],
+  found: [Robbery],
+) -> List<Robbery> {
+  proved require every crossing in crossings { @is_right(terrain, nets, crossing) }
+  proved require @are_lone_robberies(terrain, nets, found)
+  claim every robbery in result {
+    robbery.robber == :all_in_front and @is_fair(terrain, nets, robbery)
+  }
+
+  claim every victim: Square {
+    times_blamed_jointly(result, victim)
+      == if @is_robbed_jointly(terrain, nets, victim) {
+        crossings.count(crossing => crossing.square == victim)
+      } else {
+        0
+      }
+  }
+
+  victims = Set.of(found.map(robbery => robbery.victim))
+  prove every victim: Square {
+    victims.has(victim) == found.any(robbery => robbery.victim == victim)
+  }
+
+  prove every victim: Square {
+    @is_robbed_jointly(terrain, nets, victim)
+      == (@loss(terrain, nets, victim) > 0 and not victims.has(victim))
+  } by {
+    unblamed_loss_is_joint(self, terrain, nets, found, victim)
+  }
+
+  var robberies = List<Robbery>()
+  for done, crossing in crossings {
+    invariant every robbery in robberies {
+      robbery.robber == :all_in_front and @is_fair(terrain, nets, robbery)
+    }
+
+    invariant every square: Square {
+      times_blamed_jointly(robberies, square)
+        == if @is_robbed_jointly(terrain, nets, square) {
+          crossings[..done].count(each => each.square == square)
+        } else {
+          0
+        }
+    }
+
+    victim = crossing.square
+    lost = @drops * @grip(terrain, nets, victim) / 100 - crossing.caught
+    if lost > 0 and not victims.has(victim) {
+      robberies.push(Robbery { robber: :all_in_front, victim, drops: lost })
+    }
+  }
+
+  robberies
+}
+
+// The nets that can take drops on their way to this square, in the order that the mist meets them.
+pub fn Wind.nets_in_front(self, terrain: Terrain, nets: Nets, square: Square) -> List<Square> {
+  require terrain.has(square)
+  claim every other: Square {
+    result.has(other) == (@is_upwind(other, square) and @percent_at(terrain, nets, other) > 0)
+  }
+
+  upwind = terrain.line(square, @from)[1..]
+  prove every other: Square {
+    upwind.has(other) == (@is_upwind(other, square) and terrain.has(other))
+  } by {
+    line_is_upwind(self, terrain, terrain.line(square, @from), other)
+  }
+
+  upwind.filter(other => @grip(terrain, nets, other) > 0).reversed()
 }
 
 fn crossings_of(squares: [Square], passages: [lane.Passage]) -> List<Crossing> {
@@ -180,7 +277,7 @@ fn robberies_in(squares: [Square], drops: Drops, grips: [Percent]) -> List<Robbe
       }
 
       robberies.push(Robbery {
-        robber: squares[at],
+        robber: :net(squares[at]),
         victim: squares[theft.victim],
         drops: theft.drops,
       })

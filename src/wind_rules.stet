@@ -62,14 +62,29 @@ pub spec fn Wind.is_upwind(self, square: Square, other: Square) -> Bool {
     and square.row == other.row + steps * @from.row_step
 }
 
+// How much more would be caught at `victim` if no net stood in front of it.
+pub spec fn Wind.loss(self, terrain: Terrain, nets: Nets, victim: Square) -> Int {
+  @drops * @percent_at(terrain, nets, victim) / 100 - @caught_at(terrain, nets, victim)
+}
+
+spec fn Wind.is_robbed_jointly(self, terrain: Terrain, nets: Nets, victim: Square) -> Bool {
+  @loss(terrain, nets, victim) > 0
+    and every robber: Square { not @affects(terrain, nets, robber, victim) }
+}
+
 spec fn Wind.is_fair(self, terrain: Terrain, nets: Nets, robbery: Robbery) -> Bool {
-  nets.has(robbery.robber)
-    and nets.has(robbery.victim)
-    and @is_upwind(robbery.robber, robbery.victim)
-    and robbery.drops == @gain(terrain, nets, robbery.robber, robbery.victim)
-    and robbery.drops > 0
+  nets.has(robbery.victim) and robbery.drops > 0 and match robbery.robber {
+    :net(robber) => nets.has(robber)
+      and @is_upwind(robber, robbery.victim)
+      and robbery.drops == @gain(terrain, nets, robber, robbery.victim)
+    :all_in_front => robbery.drops == @loss(terrain, nets, robbery.victim)
+  }
 }
 
 spec fn times_blamed(robberies: [Robbery], robber: Square, victim: Square) -> Int {
-  robberies.count(robbery => robbery.robber == robber and robbery.victim == victim)
+  robberies.count(robbery => robbery.robber == :net(robber) and robbery.victim == victim)
+}
+
+spec fn times_blamed_jointly(robberies: [Robbery], victim: Square) -> Int {
+  robberies.count(robbery => robbery.robber == :all_in_front and robbery.victim == victim)
 }
