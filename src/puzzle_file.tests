@@ -46,6 +46,13 @@ test "a bad line is explained" {
     == "Goats and Garden begin alike, so the map couldn't tell them apart"
 }
 
+test "a name is refused if the map has no small letter of its own for it" {
+  expect complaint_about("cistern Irmak b3 needs 1\ncistern İnek d3 needs 1")
+    == "Irmak and İnek begin alike, so the map couldn't tell them apart"
+  expect complaint_about("cistern 𝐈nn d3 needs 1")
+    == "𝐈 has no small letter, which the map needs to show what drains to 𝐈nn"
+}
+
 test "a puzzle needs all of its parts" {
   expect complaint("") == "there's no row of heights"
   expect complaint("2 1") == "there's no cistern"
