@@ -61,3 +61,39 @@ test "drawings only stand side by side within 80 columns" {
   expect side_by_side(["a".repeat(38)], ["↓".repeat(38)]).size == 1
   expect side_by_side(["a".repeat(38)], ["↓".repeat(39)]).size == 3
 }
+
+// The letters on the water map of a ridge with a cistern at each end, unless its file is refused.
+fn ridge_letters(west: Char, east: Char) -> List<Char>? {
+  file = """
+    nets 1
+    wind W 1 heights 0 to 9
+    cistern {west} a1 needs 1
+    cistern {east} d1 needs 1
+    0 5 5 0
+    """
+  puzzle = puzzle_file.parse(file) catch _ { return none }
+  overview(Board.new(puzzle))[2].words().list().last_items(4).map(cell => cell.char_list()[0])
+}
+
+test "names needn't be ASCII" {
+  expect ridge_letters('É', 'E') == "ÉéeE".char_list()
+  expect ridge_letters('Ж', 'İ') == "Жжiİ".char_list()
+}
+
+test "whatever names a file may have, no letter on the map means two things" {
+  set_time_limit(120s)
+  var initials_drawn_as = Map<Char, List<Char>>()
+  for code in 0..=0x10ffff {
+    initial = Char.of(u32(code)) else continue
+    if not unicode.is_upper(initial) and not unicode.is_lower(initial) { continue }
+    letters = ridge_letters(initial, if initial == 'Z' { 'Y' } else { 'Z' }) else continue
+    expect Set.of(letters).size == 4
+    for letter in letters[..2] {
+      edit rivals = initials_drawn_as.get_or_insert(letter, [])
+      for rival in rivals { expect ridge_letters(rival, initial) is none }
+      rivals.push(initial)
+    }
+  }
+
+  expect initials_drawn_as.size > 2000
+}
