@@ -60,9 +60,9 @@ Save this as ridge.txt, and play it with `tmp/main ridge.txt`.
     answer b1 NW
     answer c2 NW
 
-Rows of heights go from north to south. Each cistern's name is one word, with a capital initial that
-no other has. A wind brings from 1 to a billion drops to a lane. A file with a mistake is refused,
-with exit code 2.
+Rows of heights go from north to south. Each cistern's name is one word, with a capital initial whose
+small letter no other has. A wind brings from 1 to a billion drops to a lane. A file with a mistake
+is refused, with exit code 2.
 
 ## What's proved
 These hold on a map of any size, for every wind and layout.

@@ -60,7 +60,7 @@ fn flow(puzzle: Puzzle, square: Square) -> Text {
   if puzzle.cistern_at(square) is some(here) { return "{puzzle.cisterns[here].initial()} " }
   way = puzzle.terrain.downhill(square) else return "· "
   cistern = puzzle.course(square).cistern else return "·{way.arrow}"
-  "{unicode.lower_char(puzzle.cisterns[cistern].initial())}{way.arrow}"
+  "{puzzle.cisterns[cistern].small_initial()}{way.arrow}"
 }
 
 // Each cell is a value and then one character, so the values line up under the columns' names.

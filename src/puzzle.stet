@@ -1,4 +1,5 @@
 // All that the player is given, and the course that water takes across it.
+import unicode
 import ./square { Square }
 import ./terrain { Terrain }
 import ./wind { Nets, Wind }
@@ -10,6 +11,9 @@ pub data Cistern { name: Text, square: Square, share: Count } where not name.is_
 
 // The letter that stands for the cistern on the map.
 pub fn Cistern.initial(self) -> Char { @name.char_list()[0] }
+
+// The letter that marks the ground that drains to it.
+pub fn Cistern.small_initial(self) -> Char { unicode.lower_char(@initial()) }
 
 pub data Puzzle {
   title: Text = "",

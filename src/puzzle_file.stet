@@ -80,9 +80,15 @@ fn Draft.add_cistern(edit self, name: Str, square: Str, share: Str) {
     fail mistake("a cistern's name has to begin with a capital letter")
   }
 
+  if cistern.small_initial() == cistern.initial() {
+    fail mistake(
+      "{cistern.initial()} has no small letter, which the map needs to show what drains to {name}"
+    )
+  }
+
   for other in @cisterns {
     if other.square == cistern.square { fail mistake("{other.name} is already on that square") }
-    if other.initial() == cistern.initial() {
+    if other.small_initial() == cistern.small_initial() {
       fail mistake("{other.name} and {name} begin alike, so the map couldn't tell them apart")
     }
   }
