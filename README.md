@@ -72,6 +72,7 @@ These hold on a map of any size, for every wind and layout.
   One that stands above or below the mist catches nothing.
 - Water only steps to the lowest square beside it, with ties as above, and only if that's lower. It
   stops at the first cistern, or where it can't go down. No cistern is filled from ground below it.
+- The table that the water map is drawn from gives each square the cistern that its water reaches.
 - Each cistern holds exactly the catches of the nets that drain to it, and the rest soaks away.
 - A layout is judged to win exactly when those catches give every cistern its share in every wind.
   One with no nets never wins.

@@ -21,9 +21,10 @@ table mesh(facing: Direction) -> Str {
 // The heights, and beside them where water runs.
 pub fn overview(board: Board) -> List<Text> {
   puzzle = board.puzzle
+  outlets = puzzle.outlets()
   side_by_side(
     heights(board),
-    grid("Where water runs", puzzle.terrain, square => flow(puzzle, square)),
+    grid("Where water runs", puzzle.terrain, square => flow(puzzle, square, outlets[square])),
   )
 }
 
@@ -56,10 +57,10 @@ fn mark(board: Board, square: Square) -> Text {
 }
 
 // The cistern that a square drains to, and the first step of the way there.
-fn flow(puzzle: Puzzle, square: Square) -> Text {
+fn flow(puzzle: Puzzle, square: Square, outlet: Size?) -> Text {
   if puzzle.cistern_at(square) is some(here) { return "{puzzle.cisterns[here].initial()} " }
   way = puzzle.terrain.downhill(square) else return "· "
-  cistern = puzzle.course(square).cistern else return "·{way.arrow}"
+  cistern = outlet else return "·{way.arrow}"
   "{puzzle.cisterns[cistern].small_initial()}{way.arrow}"
 }
 

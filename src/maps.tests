@@ -1,5 +1,7 @@
+import random
 import ./puzzle_file
 import ./samples { at, hillside }
+import ./slow_model { Model, point_of, random_mountain }
 
 fn two_nets() -> Board {
   var board = Board.new(hillside())
@@ -16,6 +18,18 @@ test "the overview shows heights, nets, cisterns and where water runs" {
     2  5  6  6  6       2  w↓ w↓ g↓ ·↓
     3  1W 3  2G 1       3  W  w← G  ·
     """
+}
+
+test "the water map marks each square with the cistern that a slow model finds" (seed: u32) {
+  var rng = random.new(seed)
+  (puzzle, _) = random_mountain(edit rng, is_thin: false)
+  model = Model.new(puzzle, Map())
+  lines = overview(Board.new(puzzle))
+  for square in puzzle.terrain.squares() {
+    cells = lines[2 + square.row].words().list()
+    letter = if model.outlet(point_of(square)) is some(cistern) { ["w", "g"][cistern] } else { "·" }
+    expect cells.last_items(puzzle.terrain.width)[square.column].lower_ascii().starts_with(letter)
+  }
 }
 
 test "the mist is thinner behind each net, and misses low ground" {

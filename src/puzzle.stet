@@ -99,3 +99,22 @@ pub fn Puzzle.course(self, from: Square) -> Course {
     squares.push(here)
   }
 }
+
+// Where every square drains to. Following each one's course would go over the same ground again and
+// again, so this works up from the lowest, and each square takes the outlet of the one below it.
+pub fn Puzzle.outlets(self) -> Map<Square, Size?> {
+  claim every square: Square { result.has(square) == @terrain.has(square) }
+  claim every square, outlet in result { outlet == @outlet(square) }
+
+  var outlets = Map<Square, Size?>()
+  for square in @terrain.squares().sorted_by(square => @terrain.height(square)) {
+    var outlet = @cistern_at(square)
+    if outlet is none and @terrain.downhill(square) is some(way) {
+      outlet = outlets[square.step(way)]
+    }
+
+    outlets[square] = outlet
+  }
+
+  outlets
+}

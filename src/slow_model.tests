@@ -49,7 +49,7 @@ pub fn Model.caught(self, wind: ModelWind, point: Point) -> Int {
   @reaching(wind, point) * (if x * wind.from.1 == y * wind.from.0 { 60 } else { 40 }) / 100
 }
 
-fn Model.outlet(self, point: Point) -> Int? {
+pub fn Model.outlet(self, point: Point) -> Int? {
   if @cisterns.find(point) is some(cistern) { return cistern }
   (x, y) = point
 
@@ -111,7 +111,7 @@ pub fn random_mountain(edit rng: random.Rng, is_thin: Bool) -> (Puzzle, Nets) {
   rng.shuffle(edit squares)
 
   cisterns = squares[..rng.between(1, 2)].map(square => Cistern {
-    name: "Well",
+    name: if square == squares[0] { "Well" } else { "Goats" },
     square,
     share: rng.between(1, 30),
   })
