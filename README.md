@@ -90,8 +90,8 @@ These hold on a map of any size, for every wind and layout.
 
 The proofs start from a mountain that has been read and a command that has been understood, and stop
 at the numbers, before they're printed. They're about calls that return, so they don't rule out a
-crash. They also share the compass's table of steps with the code, and the three small functions
-that take a step, say if a square is on the map and look up its height. Those are only tested.
+crash. They also share the compass's table of steps with the code, and the function that looks up a
+square's height. Those are only tested.
 
 ## What's only tested or checked
 - Each cistern's yield, each robbery and the verdict are compared with a slow model on 4,000 random

@@ -5,6 +5,8 @@ import ./compass { Direction }
 pub data Square { column: Int, row: Int }
 
 pub fn Square.step(self, direction: Direction) -> Square {
+  claim result.is_after(self, direction)
+
   Square { column: @column + direction.column_step, row: @row + direction.row_step }
 }
 

@@ -11,6 +11,8 @@ pub data Terrain { width: Size, rows: List<List<Height>> }
 const sides: [Direction; 4] = [:n, :e, :s, :w]
 
 pub fn Terrain.has(self, square: Square) -> Bool {
+  claim result == (@rows.get(square.row) is some(row) and row.get(square.column) is not none)
+
   0 <= square.column < @width and 0 <= square.row < @rows.size
 }
 

@@ -24,3 +24,10 @@ test "water stays on flat ground and in a hollow" {
 test "water doesn't run off the map" {
   expect Terrain { width: 1, rows: [[7]] }.downhill(Square { column: 0, row: 0 }) is none
 }
+
+// The claims rely on `height`, so they wouldn't notice a slip in it.
+test "each square has the height that it was given" (north: List<Height>, corner: Height) {
+  rows: List<List<Height>> = [north + [corner], [corner] + north]
+  terrain = Terrain { width: north.size + 1, rows }
+  expect terrain.squares().map(square => terrain.height(square)) == rows.flatten()
+}
