@@ -99,7 +99,9 @@ square's height. Those are only tested.
 - Typed changes, undo and which mountains count as won are compared with a plain model, over 2,000
   random commands.
 - Reading files and commands, hints and all that's printed are tested by example and with generated
-  input. That includes whether a robbery is called "starves" or "robs".
+  input. The water map, the cisterns' rows, the stars and the lines of blame, with their "starves" or
+  "robs", are read off the screen and compared with the slow model.
+- A script plays mountains of 250,000 squares against a time limit.
 - A mountain's answer is checked to win each time that its file is read, and the tests win all seven
   by following the hints.
 - A test finds every winning layout of mountains 1, 4 and 7. None of mountain 1's has a robbery, all

@@ -96,6 +96,17 @@ test "a wind's scene draws that wind's mist" {
   expect game.respond("wind 0") == ["There's no wind 0. This mountain has 2 winds."]
 }
 
+test "each of a mountain's winds has its own scene" {
+  var game = Game.new(mountains.all())
+  _ = game.respond("mountain 7")
+  expect [1, 2, 3, 4].map(number => copy game.respond("wind {number}")[0]) == [
+    "Wind 1 blows from the W, with mist at heights 6 to 9.",
+    "Wind 2 blows from the S, with mist at heights 4 to 7.",
+    "Wind 3 blows from the SW, with mist at heights 5 to 9.",
+    "Wind 4 blows from the E, with mist at heights 4 to 7.",
+  ]
+}
+
 test "the rules that are shown give the grips that are played" {
   var game = after([])
   expect game.respond("rules")

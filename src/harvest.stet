@@ -76,6 +76,9 @@ pub fn gather(puzzle: Puzzle, wind: Wind, nets: Nets) -> Harvest {
 
 // How many more drops the cistern at this position needs.
 pub fn Harvest.shortfall(self, puzzle: Puzzle, cistern: Size) -> Int {
+  claim result >= 0 and @filled[cistern] + result >= puzzle.cisterns[cistern].share
+  claim result == 0 or @filled[cistern] + result == puzzle.cisterns[cistern].share
+
   max(puzzle.cisterns[cistern].share - @filled[cistern], 0)
 }
 

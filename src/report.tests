@@ -2,7 +2,7 @@ import random
 import ./compass { Direction }
 import ./harvest { gather, judge }
 import ./samples { at, hillside }
-import ./slow_model { Model, ModelWind, point_of, random_mountain }
+import ./slow_model { Model, ModelWind, Point, point_of, random_mountain }
 
 fn board_with(nets: [(Str, Direction)]) -> Board {
   var board = Board.new(Puzzle { ..hillside(), net_count: 3 })
@@ -176,6 +176,52 @@ test "a net is shown as robbed just when it catches less than it would alone" (s
     }
   }
 }
+
+test "the printed yields, shortfalls and blame match a slow model" (seed: u32) {
+  var rng = random.new(seed)
+  for _ in 0..20 {
+    board = random_board(edit rng)
+    puzzle = board.puzzle
+    lines = summary(board, judge(puzzle, board.nets))
+    model = Model.new(puzzle, board.nets)
+    for number, given in puzzle.winds {
+      wind = ModelWind.new(given)
+      soaked = model.filled(wind, none)
+      if soaked > 0 {
+        expect cells_of(lines, "Soaked away", puzzle)[number] == "{soaked}"
+      }
+
+      for position, cistern in puzzle.cisterns {
+        filled = model.filled(wind, position)
+        flag = if filled < cistern.share { "!" } else { "" }
+        expect cells_of(lines, "{cistern.name} needs", puzzle)[number] == "{filled}{flag}"
+      }
+
+      expect accusations(lines, number).sorted() == model_accusations(puzzle, model, wind).sorted()
+    }
+  }
+}
+
+fn model_accusations(puzzle: Puzzle, model: Model, wind: ModelWind) -> List<Text> {
+  model.robberies(wind).map(((robbers, victim, lost)) => {
+    var names = robbers.map(name_of)
+    last = names.pop() else panic("no robber")
+    (who, s) = if names.is_empty() {
+      (last, "s")
+    } else {
+      ("{names.join(", ")} and {last} together", "")
+    }
+
+    loss = "{name_of(victim)} of {lost.with_noun("drop")}"
+    outlet = model.outlet(victim) else return "{who} rob{s} {loss}, which would only soak away."
+    cistern = puzzle.cisterns[outlet]
+    short = cistern.share - model.filled(wind, outlet)
+    if short <= 0 { return "{who} rob{s} {loss}, but {cistern.name} has enough." }
+    "{who} starve{s} {loss}, and {cistern.name} is {short} short."
+  })
+}
+
+fn name_of(point: Point) -> Text { Square { column: point.0, row: point.1 }.name() }
 
 // What the summary's row with this label has under each wind.
 fn cells_of(lines: [Text], label: Str, puzzle: Puzzle) -> List<Text> {
