@@ -48,6 +48,18 @@ test "mountain 4 can't be won without a robbery" {
   expect not winning.is_empty() and winning.all(nets => has_robbery(puzzle, nets))
 }
 
+test "when mountain 4 is won, whoever is robbed at noon is the robber at midnight" {
+  puzzle = mountain(4)
+  for nets in layouts.all_winning(puzzle) {
+    robberies = judge(puzzle, nets).harvests.map(harvest => harvest.gust.robberies)
+    (noon, midnight) = (robberies[0], robberies[1])
+    expect not noon.is_empty()
+    for robbed in noon {
+      expect midnight.any(robbery => robbery.robber == :net(robbed.victim))
+    }
+  }
+}
+
 test "mountain 5's thickest mist misses its peaks" {
   puzzle = mountain(5)
   thickest = puzzle.winds.max_by(wind => wind.drops) else panic("no wind")

@@ -18,6 +18,11 @@ test "a story and an answer are kept" {
   expect puzzle.answer == nets_at([("b1", :nw), ("c2", :nw)])
 }
 
+test "a story keeps all of its lines, even a blank one" {
+  expect parse("story It's dry.\nstory\n{hillside_file}\nstory Very dry.").story
+    == ["It's dry.", "", "Very dry."]
+}
+
 test "the title may be left out" {
   expect parse(hillside_file.replace("title Hillside", "")).title == "Untitled"
 }
@@ -28,6 +33,7 @@ test "a mistake says which line it's on" {
 
 test "a bad line is explained" {
   expect complaint_about("1 2 3") == "this row has 3 heights, but the first has 4"
+  expect complaint_about("1 2 3 4 5") == "this row has 5 heights, but the first has 4"
   expect complaint_about("1 2 3 -4") == "-4 isn't a whole number"
   expect complaint_about("1 2 3 99999999999999999999") == "99999999999999999999 is too large"
   expect complaint_about("nets 3") == "the number of nets was already given"
