@@ -48,15 +48,9 @@ pub fn gather(puzzle: Puzzle, wind: Wind, nets: Nets) -> Harvest {
 
   var filled = List.filled(puzzle.cisterns.size, 0), soaked = 0
   for done, crossing in gust.crossings {
-    invariant filled.size == puzzle.cisterns.size
     invariant filled.sum() + soaked == gust.crossings[..done].sum(each => each.caught)
     invariant every at, drops in filled { drops == credited(puzzle, gust.crossings[..done], at) }
     invariant soaked == credited(puzzle, gust.crossings[..done], none)
-    invariant if nets.is_empty() {
-      every drops in filled { drops == 0 }
-    }
-
-    invariant every at, drops in filled { drops == 0 or has_net_above(puzzle, nets, at) }
 
     if crossing.caught == 0 { continue }
     match puzzle.course(crossing.square).cistern {

@@ -22,14 +22,7 @@ proof fn unblamed_loss_is_joint(
     == (wind.loss(terrain, nets, victim) > 0 and not found.any(robbery => robbery.victim == victim))
 
   if found.find_where(robbery => robbery.victim == victim) is some(at) {
-    if found[at].robber is :net(robber) {
-      prove times_blamed(found, robber, victim) > 0
-      prove wind.affects(terrain, nets, robber, victim)
-    }
-  } else {
-    prove every robber: Square { not wind.affects(terrain, nets, robber, victim) } by {
-      prove times_blamed(found, robber, victim) == 0
-    }
+    if found[at].robber is :net(robber) { prove times_blamed(found, robber, victim) > 0 }
   }
 }
 
@@ -44,7 +37,6 @@ proof fn line_is_upwind(wind: Wind, terrain: Terrain, squares: [Square], other: 
 
   steps = max((other.column - squares[0].column).abs(), (other.row - squares[0].row).abs())
   if wind.is_upwind(other, squares[0]) and terrain.has(other) {
-    prove steps < squares.size by { cases wind.from }
     prove squares[1..][steps - 1] == other
   }
 }
