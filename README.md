@@ -61,8 +61,9 @@ Save this as ridge.txt, and play it with `tmp/main ridge.txt`.
     answer c2 NW
 
 Rows of heights go from north to south. Each cistern's name is one word, with a capital initial whose
-small letter no other has. A wind brings from 1 to a billion drops to a lane. A file with a mistake
-is refused, with exit code 2.
+small letter no other has. A wind brings from 1 to a billion drops to a lane. A story may have
+several lines, but there's only one `title`, one `nets` and one `answer` for each square. A file with
+a mistake is refused, with exit code 2.
 
 ## What's proved
 These hold on a map of any size, for every wind and layout.

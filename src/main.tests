@@ -59,3 +59,29 @@ test "hints give a net's place, and then its facing" with scenarios {
     expect played.ends_with("\nTry turning the net at b2 to face W.\n\n")
   })
 }
+
+const ridge = """
+  4 8 7 3
+  2 7 8 1
+  cistern Well a2 needs 40
+  cistern Goats d2 needs 40
+  wind W 100 heights 7 to 9
+  wind N 100 heights 5 to 8
+  nets 2
+  """
+
+fn play_file(text: Str, input: Str = "") -> CommandResult {
+  scenarios.write_file("mine", text)
+  run_command("mine", input: input)
+}
+
+test "a repeated title or answer is refused at the second line" with scenarios {
+  with_game(() => {
+    expect play_file("title The Ridge\n{ridge}\ntitle The Ridge\n")
+      == CommandResult { exit_code: 2, stderr: "nets: mine:9: the title was already given\n" }
+    expect play_file("{ridge}\nanswer b1 N\nanswer c2 NW\nanswer B1 NW\n") == CommandResult {
+      exit_code: 2,
+      stderr: "nets: mine:10: the answer already has a net at b1\n",
+    }
+  })
+}

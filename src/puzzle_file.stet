@@ -7,20 +7,20 @@ import ./lane { Drops }
 import ./puzzle { Cistern, Count, Puzzle }
 import ./square { Square }
 import ./terrain { Height, Terrain }
-import ./wind { Wind }
+import ./wind { Nets, Wind }
 
 // A mistake in the file. It has no line number if it's about the file as a whole.
 pub data Mistake { line_number: Int? = none, message: Text }
 
 // What has been read so far. Lines can come in any order, so squares are only checked at the end.
 type Draft {
-  title: Text = "Untitled",
+  title: Text? = none,
   story: List<Text> = [],
   rows: List<List<Height>> = [],
   cisterns: List<Cistern> = [],
   winds: List<Wind> = [],
   net_count: Count? = none,
-  answer: List<(Square, Direction)> = [],
+  answer: Nets = Map(),
 }
 
 pub fn parse(text: Str) -> Puzzle {
@@ -37,7 +37,10 @@ fn Draft.add(edit self, line: Str) {
   if line[0].is_digit() { return @add_row(line) }
 
   match line.words().list() {
-    ["title", _, ..] => @title = line.trim_prefix("title").trim()
+    ["title", _, ..] => {
+      if @title is not none { fail mistake("the title was already given") }
+      @title = line.trim_prefix("title").trim()
+    }
     ["story", ..] => @story.push(line.trim_prefix("story").trim())
     ["nets", count] => {
       if @net_count is not none { fail mistake("the number of nets was already given") }
@@ -45,7 +48,7 @@ fn Draft.add(edit self, line: Str) {
     }
     ["wind", from, drops, "heights", low, "to", high] => @add_wind(from, drops, low, high)
     ["cistern", name, square, "needs", share] => @add_cistern(name, square, share)
-    ["answer", square, facing] => @answer.push((read_square(square), read_direction(facing)))
+    ["answer", square, facing] => @add_answer(read_square(square), facing)
     ["nets", ..] => fail mistake("expected a line like: nets 3")
     ["wind", ..] => fail mistake("expected a line like: wind NW 100 heights 4 to 7")
     ["cistern", ..] => fail mistake("expected a line like: cistern Well c4 needs 60")
@@ -96,6 +99,14 @@ fn Draft.add_cistern(edit self, name: Str, square: Str, share: Str) {
   @cisterns.push(cistern)
 }
 
+fn Draft.add_answer(edit self, square: Square, facing: Str) {
+  if @answer.has(square) {
+    fail mistake("the answer already has a net at {square.name()}")
+  }
+
+  @answer[square] = read_direction(facing)
+}
+
 fn Draft.finish(take self) -> Puzzle {
   if @rows.is_empty() { fail mistake("there's no row of heights") }
   if @cisterns.is_empty() { fail mistake("there's no cistern") }
@@ -109,7 +120,7 @@ fn Draft.finish(take self) -> Puzzle {
   }
 
   puzzle = Puzzle {
-    title: @title,
+    title: @title else "Untitled",
     story: @story,
     terrain,
     cisterns: @cisterns,
@@ -121,9 +132,9 @@ fn Draft.finish(take self) -> Puzzle {
 }
 
 // Plays the answer as a player would, so that no hint can mislead.
-fn with_answer(puzzle: Puzzle, answer: [(Square, Direction)]) -> Puzzle {
+fn with_answer(puzzle: Puzzle, answer: Nets) -> Puzzle {
   var board = Board.new(puzzle)
-  for (square, facing) in answer {
+  for square, facing in answer {
     board.hang(square, facing) catch refusal {
       fail mistake("the answer can't be played. {refusal.message()}")
     }

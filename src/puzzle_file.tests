@@ -52,6 +52,17 @@ test "a bad line is explained" {
     == "Goats and Garden begin alike, so the map couldn't tell them apart"
 }
 
+test "a second title is refused, whatever the two say" {
+  (first, second) = (each("Untitled", "Hillside"), each("Untitled", "Hillside"))
+  expect complaint("title {first}\ntitle {second}") == "the title was already given"
+}
+
+test "a second answer for one square is refused, however it's spelled and whichever way it faces" {
+  again = "answer {each("b1", "B1", "b01")} {each("nw", "se", "n", "up")}"
+  expect complaint_about("answer b1 nw\nanswer c2 nw\n{again}")
+    == "the answer already has a net at b1"
+}
+
 test "a name is refused if the map has no small letter of its own for it" {
   expect complaint_about("cistern Irmak b3 needs 1\ncistern İnek d3 needs 1")
     == "Irmak and İnek begin alike, so the map couldn't tell them apart"
