@@ -85,3 +85,19 @@ test "a repeated title or answer is refused at the second line" with scenarios {
     }
   })
 }
+
+test "each tab inside a title or a story is shown as one space" with scenarios {
+  with_game(() => {
+    file = "title The\tRidge\nstory Two cisterns\t\tshare\nstory\tone ridge.\t\n{ridge}"
+    played = play_file(file, "mountains\n").stdout
+    expect played.contains("== Mountain 1 of 1: The Ridge ==\nTwo cisterns  share\none ridge.\n\n")
+    expect played.ends_with("\n> 1. The Ridge\n\n")
+  })
+}
+
+test "other control characters in a title or a story don't reach the terminal" with scenarios {
+  with_game(() => {
+    expect play_file("title The\u{1b}Ridge\nstory Two\u{b}cisterns\u{c}share\n{ridge}").stdout
+      .contains(": The\u{fffd}Ridge ==\nTwo\u{fffd}cisterns\u{fffd}share\n")
+  })
+}

@@ -39,9 +39,9 @@ fn Draft.add(edit self, line: Str) {
   match line.words().list() {
     ["title", _, ..] => {
       if @title is not none { fail mistake("the title was already given") }
-      @title = line.trim_prefix("title").trim()
+      @title = prose_after("title", line)
     }
-    ["story", ..] => @story.push(line.trim_prefix("story").trim())
+    ["story", ..] => @story.push(prose_after("story", line))
     ["nets", count] => {
       if @net_count is not none { fail mistake("the number of nets was already given") }
       @net_count = read_count(count)
@@ -142,6 +142,11 @@ fn with_answer(puzzle: Puzzle, answer: Nets) -> Puzzle {
 
   if not harvest.judge(puzzle, board.nets).is_win { fail mistake("the answer doesn't win") }
   Puzzle { ..puzzle, answer: board.nets }
+}
+
+// A tab becomes a space here, or the screen would show it as it does any other control character.
+fn prose_after(keyword: Str, line: Str) -> Text {
+  line.trim_prefix(keyword).trim().replace("\t", " ")
 }
 
 fn read_number(word: Str) -> Int {
