@@ -44,6 +44,21 @@ nudge, `rules` explains the symbols, and `help` lists the other commands.
   A tie goes to the first of north, east, south and west. With no lower square, it soaks away.
 - You win when one layout gives every cistern its share in every wind.
 
+## Who is to blame
+A star marks each catch that's less than the net would catch alone. Under the table, each star has one
+line, with the net's whole loss. It names all the nets in front that are in the mist and not edge-on:
+
+    * In wind 1, b1 and c1 together starve d1 of 51 drops, and Goats is 7 short.
+
+`wind 1` has a line for each robber instead, with what the victim would gain if that one net were
+taken down. These needn't add up to the whole loss, since the other robbers would then catch more:
+
+    * b1 starves d1 of 15 drops, and Goats is 7 short.
+    * c1 starves d1 of 15 drops, and Goats is 7 short.
+
+If rounding leaves nothing to gain from any one net's going, it blames them together, as the table
+does.
+
 ## A mountain of your own
 Save this as ridge.txt, and play it with `tmp/main ridge.txt`.
 

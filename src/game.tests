@@ -1,7 +1,7 @@
 import random
 import ./compass { Direction }
 import ./mountains
-import ./samples { at, hillside, nets_at }
+import ./samples { at, blame_in, hillside, nets_at }
 import ./wind { Angle, Nets }
 
 fn after(lines: [Str]) -> Game {
@@ -247,4 +247,32 @@ test "a net that's starved by several others, and by no one of them, is still sh
   expect screen.has("  f5 facing W, to Well     1*    0     40    72")
   expect screen.has("* In wind 1, {blame}")
   expect game.respond("wind 1").has("* {blame}")
+}
+
+test "the table tells of each net's whole loss, and a wind of what each robber costs it" {
+  var game = Game.new(mountains.all())
+  for line in ["mountain 7", "a5 w", "b5 w", "c5 w", "d5 w"] { _ = game.respond(line) }
+  expect blame_in(game.respond("e5 w")) == [
+    "* In wind 1, a5 robs b5 of 36 drops, but Goats has enough.",
+    "* In wind 1, a5 and b5 together rob c5 of 51 drops, but Goats has enough.",
+    "* In wind 1, a5, b5 and c5 together starve d5 of 56 drops, and Well is 55 short.",
+    "* In wind 1, a5, b5, c5 and d5 together starve e5 of 59 drops, and Well is 55 short.",
+    "* In wind 4, e5, d5, c5 and b5 together starve a5 of 70 drops, and Goats is 12 short.",
+    "* In wind 4, e5, d5 and c5 together starve b5 of 68 drops, and Goats is 12 short.",
+    "* In wind 4, e5 and d5 together starve c5 of 60 drops, and Goats is 12 short.",
+    "* In wind 4, e5 robs d5 of 44 drops, but Well has enough.",
+  ]
+
+  expect blame_in(game.respond("wind 1")) == [
+    "* a5 robs b5 of 36 drops, but Goats has enough.",
+    "* a5 robs c5 of 15 drops, but Goats has enough.",
+    "* a5 starves d5 of 5 drops, and Well is 55 short.",
+    "* a5 starves e5 of 3 drops, and Well is 55 short.",
+    "* b5 robs c5 of 15 drops, but Goats has enough.",
+    "* b5 starves d5 of 5 drops, and Well is 55 short.",
+    "* b5 starves e5 of 3 drops, and Well is 55 short.",
+    "* c5 starves d5 of 5 drops, and Well is 55 short.",
+    "* c5 starves e5 of 3 drops, and Well is 55 short.",
+    "* d5 starves e5 of 3 drops, and Well is 55 short.",
+  ]
 }

@@ -6,13 +6,13 @@ import ./puzzle { Puzzle }
 import ./square { Square }
 import ./wind { Robbery, Wind }
 
-// The yield under each wind, who robs whom, and whether the layout wins.
+// The yield under each wind, all that each robbed net has lost, and whether the layout wins.
 pub fn summary(board: Board, verdict: Verdict) -> List<Text> {
   var lines = yield_table(board, verdict.harvests) + [""]
   for at, harvest in verdict.harvests {
     wind = board.puzzle.winds[at]
-    for robbery in harvest.gust.robberies {
-      lines.push("* In wind {at + 1}, {accusation(board, wind, harvest, robbery)}")
+    for loss in harvest.gust.losses.sorted_by(loss => table_order(loss.victim)) {
+      lines.push("* In wind {at + 1}, {accusation(board, wind, harvest, loss)}")
     }
   }
 
@@ -21,7 +21,7 @@ pub fn summary(board: Board, verdict: Verdict) -> List<Text> {
   lines
 }
 
-// What each net does in one wind, and where its catch goes.
+// What each net does in one wind, where its catch goes, and what it costs each of the others.
 pub fn wind_detail(board: Board, wind: Wind, harvest: Harvest) -> List<Text> {
   gust = harvest.gust
   var lines = List<Text>()
@@ -65,7 +65,7 @@ fn yield_table(board: Board, harvests: [Harvest]) -> List<Text> {
     row("Caught", harvests.map(harvest => "{harvest.gust.caught()} ")),
   ]
 
-  for square in board.nets.keys().sorted_by(square => (square.row, square.column)) {
+  for square in board.nets.keys().sorted_by(table_order) {
     label = "  {square.name()} facing {board.nets[square].label}, to {destination(puzzle, square)}"
     rows.push(row(label, harvests.map(harvest => catch_cell(harvest, square))))
   }
@@ -89,6 +89,8 @@ fn yield_table(board: Board, harvests: [Harvest]) -> List<Text> {
     List.filled_by(winds.size + 1, at => if at == 0 { unicode.Align.left } else { :right })
   unicode.format_table(rows, alignments).lines().map(line => copy line.trim_end())
 }
+
+fn table_order(net: Square) -> (Int, Int) { (net.row, net.column) }
 
 fn row(take label: Text, cells: List<Text>) -> List<Text> { [label] + cells }
 
@@ -114,12 +116,16 @@ fn route(puzzle: Puzzle, from: Square) -> Text {
 // A robbery is called starving when the victim's cistern goes short in that wind.
 fn accusation(board: Board, wind: Wind, harvest: Harvest, robbery: Robbery) -> Text {
   puzzle = board.puzzle
-  (robber, robs, starves) = match robbery.robber {
-    :net(square) => (square.name(), "robs", "starves")
-    :all_in_front => {
-      squares = wind.nets_in_front(puzzle.terrain, board.nets, robbery.victim)
-      ("{listed(squares.map(square => square.name()))} together", "rob", "starve")
-    }
+  robbers: List<Square> = match robbery.robber {
+    :net(square) => [square]
+    :all_in_front => wind.nets_in_front(puzzle.terrain, board.nets, robbery.victim)
+  }
+
+  names = listed(robbers.map(square => square.name()))
+  (robber, robs, starves) = if robbers.size == 1 {
+    (names, "robs", "starves")
+  } else {
+    ("{names} together", "rob", "starve")
   }
 
   loss = "{robbery.victim.name()} of {drops(robbery.drops)}"

@@ -1,7 +1,7 @@
 import random
 import ./compass { Direction }
 import ./harvest { gather, judge }
-import ./samples { at, hillside }
+import ./samples { at, blame_in, hillside }
 import ./slow_model { Model, ModelWind, Point, point_of, random_mountain }
 
 fn board_with(nets: [(Str, Direction)]) -> Board {
@@ -37,8 +37,7 @@ test "the summary has each wind's yield, and names the net that starves another"
     Soaked away                      9    40
 
     * In wind 1, b1 starves c1 of 24 drops, and Goats is 4 short.
-    * In wind 1, b1 robs d1 of 7 drops, which would only soak away.
-    * In wind 1, c1 robs d1 of 15 drops, which would only soak away.
+    * In wind 1, b1 and c1 together rob d1 of 31 drops, which would only soak away.
     ! Goats goes short in winds 1 and 2.
     All your nets are up. Try moving or turning one.
     """
@@ -177,13 +176,44 @@ test "a net is shown as robbed just when it catches less than it would alone" (s
   }
 }
 
-test "the printed yields, shortfalls and blame match a slow model" (seed: u32) {
+test "each star has one line of blame, for what the screen would show if the net hung alone" (
+  seed: u32,
+) {
   var rng = random.new(seed)
   for _ in 0..20 {
     board = random_board(edit rng)
     puzzle = board.puzzle
     lines = summary(board, judge(puzzle, board.nets))
+    for net, facing in board.nets {
+      var alone = Board.new(puzzle)
+      alone.hang(net, facing)
+      label = "  {net.name()} facing"
+      cells_alone = cells_of(summary(alone, judge(puzzle, alone.nets)), label, puzzle)
+      for number, cell in cells_of(lines, label, puzzle) {
+        lost = accusations(lines, number).filter_map(line => drops_lost_by(net, line))
+        expect lost.size == Int(cell.ends_with("*"))
+        expect cell.trim_suffix("*").to_int() is some(caught)
+          and "{caught + lost.sum()}" == cells_alone[number]
+      }
+    }
+  }
+}
+
+// The drops in a line of blame, if this net is its victim.
+fn drops_lost_by(net: Square, line: Str) -> Int? {
+  rest = try line.cut_text(" {net.name()} of ").1
+  rest.cut(' ').0.to_int()
+}
+
+test "the printed yields, shortfalls and blame match a slow model" (seed: u32) {
+  var rng = random.new(seed)
+  for _ in 0..20 {
+    board = random_board(edit rng)
+    puzzle = board.puzzle
+    verdict = judge(puzzle, board.nets)
+    lines = summary(board, verdict)
     model = Model.new(puzzle, board.nets)
+    var blame = List<Text>()
     for number, given in puzzle.winds {
       wind = ModelWind.new(given)
       soaked = model.filled(wind, none)
@@ -197,13 +227,26 @@ test "the printed yields, shortfalls and blame match a slow model" (seed: u32) {
         expect cells_of(lines, "{cistern.name} needs", puzzle)[number] == "{filled}{flag}"
       }
 
-      expect accusations(lines, number).sorted() == model_accusations(puzzle, model, wind).sorted()
+      for line in model_accusations(puzzle, model, wind, model.losses(wind)) {
+        blame.push("* In wind {number + 1}, {line}")
+      }
+
+      robberies = model_accusations(puzzle, model, wind, model.robberies(wind).keys())
+      expect blame_in(wind_detail(board, given, verdict.harvests[number])).sorted()
+        == robberies.map(line => "* {line}").sorted()
     }
+
+    expect blame_in(lines) == blame
   }
 }
 
-fn model_accusations(puzzle: Puzzle, model: Model, wind: ModelWind) -> List<Text> {
-  model.robberies(wind).map(((robbers, victim, lost)) => {
+fn model_accusations(
+  puzzle: Puzzle,
+  model: Model,
+  wind: ModelWind,
+  robberies: [(List<Point>, Point, Int)],
+) -> List<Text> {
+  robberies.map(((robbers, victim, lost)) => {
     var names = robbers.map(name_of)
     last = names.pop() else panic("no robber")
     (who, s) = if names.is_empty() {

@@ -11,6 +11,8 @@ pub fn nets_at(nets: [(Str, Direction)]) -> Nets {
   Map.of(nets, ((name, facing)) => (at(name), facing))
 }
 
+pub fn blame_in(screen: [Text]) -> List<Text> { screen.filter(line => line.starts_with("* ")) }
+
 // Columns a and b drain to the Well, and column c to the Goats. Column d ends in a hollow.
 pub fn hillside() -> Puzzle {
   Puzzle {

@@ -99,6 +99,20 @@ pub fn Model.robberies(self, wind: ModelWind) -> Set<(List<Point>, Point, Int)> 
   robberies
 }
 
+// The same for each net's whole loss, going through the map row by row.
+pub fn Model.losses(self, wind: ModelWind) -> List<(List<Point>, Point, Int)> {
+  var losses = List<(List<Point>, Point, Int)>()
+  for y, row in @heights {
+    for x in 0..row.size {
+      if not @nets.has((x, y)) { continue }
+      lost = @caught_alone(wind, (x, y)) - @caught(wind, (x, y))
+      if lost != 0 { losses.push((@in_front(wind, (x, y)), (x, y), lost)) }
+    }
+  }
+
+  losses
+}
+
 pub fn point_of(square: Square) -> Point { (square.column, square.row) }
 
 // Small, low and crowded, so that ties, shared lanes and wins are all common. In thin mist,

@@ -20,14 +20,23 @@ pub table Angle | grip: Percent | words: Str {
 
 pub data Crossing { square: Square, arrived: Drops, caught: Drops }
 
-// Catches are rounded down, so a net can lose drops to those in front of it and yet gain nothing if
-// any one of them is taken down. Then they're all blamed together.
+// One net is blamed for what the victim would gain if it were taken down. All the nets in front of
+// the victim are blamed together for all that it has lost.
 pub type Robber = net(Square) | all_in_front
 
 pub data Robbery { robber: Robber, victim: Square, drops: Int }
 
 // All that a wind did. There's a crossing for each square of the map.
-pub data Gust { came_in: Int, drifted: Int, crossings: List<Crossing>, robberies: List<Robbery> }
+pub data Gust {
+  came_in: Int,
+  drifted: Int,
+  crossings: List<Crossing>,
+  // What each net costs each other one. Catches are rounded down, so a net can lose drops and yet
+  // gain nothing from any one net's going. Then its whole loss is listed here too.
+  robberies: List<Robbery>,
+  // The whole loss of each net that catches less than it would alone.
+  losses: List<Robbery>,
+}
 
 // A net works from either side, so facing away from the wind is as good as facing it.
 pub fn Wind.angle(self, facing: Direction) -> Angle {
@@ -118,6 +127,9 @@ pub fn Wind.blow(self, terrain: Terrain, nets: Nets) -> Gust {
     }
   }
 
+  // Each net that has lost drops has one entry in `losses`, for all of them. No other net has one.
+  claim @are_whole_losses(terrain, nets, result.losses)
+
   lanes = @lanes(terrain)
   var crossings = List<Crossing>(), robberies = List<Robbery>(), drifted = 0
   for done, squares in lanes {
@@ -145,32 +157,69 @@ pub fn Wind.blow(self, terrain: Terrain, nets: Nets) -> Gust {
     drifted += sifting.drifted
   }
 
-  joint = @joint_robberies(terrain, nets, crossings, robberies)
+  losses = @losses(terrain, nets, crossings)
+  joint = @joint_robberies(terrain, nets, losses, robberies)
   robberies.append(joint)
-  Gust { came_in: lanes.size * @drops, drifted, crossings, robberies }
+  Gust { came_in: lanes.size * @drops, drifted, crossings, robberies, losses }
 }
 
-// A robbery for each net that has lost drops, and isn't the victim of any that's been `found`.
+// A robbery for each net that has lost drops, for all that it has lost.
+fn Wind.losses(self, terrain: Terrain, nets: Nets, crossings: [Crossing]) -> List<Robbery> {
+  proved require every crossing in crossings { @is_right(terrain, nets, crossing) }
+  claim every loss in result {
+    loss.robber == :all_in_front and @is_fair(terrain, nets, loss)
+  }
+
+  claim every victim: Square {
+    times_blamed_jointly(result, victim)
+      == if @loss(terrain, nets, victim) > 0 {
+        crossings.count(crossing => crossing.square == victim)
+      } else {
+        0
+      }
+  }
+
+  var losses = List<Robbery>()
+  for done, crossing in crossings {
+    invariant every loss in losses {
+      loss.robber == :all_in_front and @is_fair(terrain, nets, loss)
+    }
+
+    invariant every square: Square {
+      times_blamed_jointly(losses, square)
+        == if @loss(terrain, nets, square) > 0 {
+          crossings[..done].count(each => each.square == square)
+        } else {
+          0
+        }
+    }
+
+    victim = crossing.square
+    lost = @drops * @grip(terrain, nets, victim) / 100 - crossing.caught
+    if lost > 0 {
+      losses.push(Robbery { robber: :all_in_front, victim, drops: lost })
+    }
+  }
+
+  losses
+}
+
+// The losses of the nets that aren't the victim of any robbery that's been `found`.
 fn Wind.joint_robberies(
   self,
   terrain: Terrain,
   nets: Nets,
-  crossings: [Crossing],
+  losses: [Robbery],
   found: [Robbery],
 ) -> List<Robbery> {
-  proved require every crossing in crossings { @is_right(terrain, nets, crossing) }
+  proved require @are_whole_losses(terrain, nets, losses)
   proved require @are_lone_robberies(terrain, nets, found)
   claim every robbery in result {
     robbery.robber == :all_in_front and @is_fair(terrain, nets, robbery)
   }
 
   claim every victim: Square {
-    times_blamed_jointly(result, victim)
-      == if @is_robbed_jointly(terrain, nets, victim) {
-        crossings.count(crossing => crossing.square == victim)
-      } else {
-        0
-      }
+    times_blamed_jointly(result, victim) == Int(@is_robbed_jointly(terrain, nets, victim))
   }
 
   victims = Set.of(found.map(robbery => robbery.victim))
@@ -185,29 +234,7 @@ fn Wind.joint_robberies(
     unblamed_loss_is_joint(self, terrain, nets, found, victim)
   }
 
-  var robberies = List<Robbery>()
-  for done, crossing in crossings {
-    invariant every robbery in robberies {
-      robbery.robber == :all_in_front and @is_fair(terrain, nets, robbery)
-    }
-
-    invariant every square: Square {
-      times_blamed_jointly(robberies, square)
-        == if @is_robbed_jointly(terrain, nets, square) {
-          crossings[..done].count(each => each.square == square)
-        } else {
-          0
-        }
-    }
-
-    victim = crossing.square
-    lost = @drops * @grip(terrain, nets, victim) / 100 - crossing.caught
-    if lost > 0 and not victims.has(victim) {
-      robberies.push(Robbery { robber: :all_in_front, victim, drops: lost })
-    }
-  }
-
-  robberies
+  losses.filter(loss => not victims.has(loss.victim))
 }
 
 // The nets that can take drops on their way to this square, in the order that the mist meets them.

@@ -81,6 +81,15 @@ spec fn Wind.is_fair(self, terrain: Terrain, nets: Nets, robbery: Robbery) -> Bo
   }
 }
 
+spec fn Wind.are_whole_losses(self, terrain: Terrain, nets: Nets, losses: [Robbery]) -> Bool {
+  (every loss in losses {
+    loss.robber == :all_in_front and @is_fair(terrain, nets, loss)
+  })
+    and every victim: Square {
+      times_blamed_jointly(losses, victim) == Int(@loss(terrain, nets, victim) > 0)
+    }
+}
+
 spec fn times_blamed(robberies: [Robbery], robber: Square, victim: Square) -> Int {
   robberies.count(robbery => robbery.robber == :net(robber) and robbery.victim == victim)
 }
