@@ -54,10 +54,11 @@ line, with the net's whole loss. It names all the nets in front that are in the 
 taken down. These needn't add up to the whole loss, since the other robbers would then catch more:
 
     * b1 starves d1 of 15 drops, and Goats is 7 short.
-    * c1 starves d1 of 15 drops, and Goats is 7 short.
+    * c1 robs d1 of 15 drops, but both fill Goats, which is 7 short.
 
 If rounding leaves nothing to gain from any one net's going, it blames them together, as the table
-does.
+does. In both views, a net is only "starved" if its cistern goes short, and a robber that the line
+names doesn't fill that cistern too.
 
 ## A mountain of your own
 Save this as ridge.txt, and play it with `tmp/main ridge.txt`.

@@ -273,6 +273,14 @@ test "the table tells of each net's whole loss, and a wind of what each robber c
     "* b5 starves e5 of 3 drops, and Well is 55 short.",
     "* c5 starves d5 of 5 drops, and Well is 55 short.",
     "* c5 starves e5 of 3 drops, and Well is 55 short.",
-    "* d5 starves e5 of 3 drops, and Well is 55 short.",
+    "* d5 robs e5 of 3 drops, but both fill Well, which is 55 short.",
   ]
+}
+
+test "a net isn't said to starve the cistern that it fills" {
+  var game = Game.new(mountains.all())
+  for line in ["mountain 2", "a3 nw"] { _ = game.respond(line) }
+  blame = "a3 robs b3 of 16 drops, but both fill Well, which is 16 short."
+  expect blame_in(game.respond("b3 nw")) == ["* In wind 1, {blame}"]
+  expect blame_in(game.respond("wind 1")) == ["* {blame}"]
 }

@@ -1,7 +1,7 @@
 // What a layout brings the village in each wind, and whether that wins.
 part proofs/yields
 
-import ./puzzle { Puzzle }
+import ./puzzle { Outlets, Puzzle }
 import ./square { Square }
 import ./wind { Crossing, Gust, Nets, Wind }
 
@@ -10,6 +10,10 @@ pub data Harvest { gust: Gust, filled: List<Int>, soaked: Int }
 
 // There's a harvest for each wind, in the puzzle's order.
 pub data Verdict { harvests: List<Harvest>, is_win: Bool }
+
+// What a robbery means for the cistern below its victim, which is given by its position. A cistern
+// that goes short is `shared` if all the robbers fill it too, and is otherwise `starved`.
+pub type Harm = soaks_away | has_enough(Size) | shared(Size) | starved(Size)
 
 spec fn has_net_above(puzzle: Puzzle, nets: Nets, cistern: Int) -> Bool {
   terrain = puzzle.terrain
@@ -74,6 +78,39 @@ pub fn Harvest.shortfall(self, puzzle: Puzzle, cistern: Size) -> Int {
   claim result == 0 or @filled[cistern] + result == puzzle.cisterns[cistern].share
 
   max(puzzle.cisterns[cistern].share - @filled[cistern], 0)
+}
+
+pub fn Harvest.harm(
+  self,
+  puzzle: Puzzle,
+  outlets: Outlets,
+  robbers: [Square],
+  victim: Square,
+) -> Harm {
+  proved require puzzle.are_outlets(outlets)
+  claim match result {
+    :soaks_away => puzzle.outlet(victim) is none
+    :has_enough(at) => puzzle.outlet(victim) == at and @filled[at] >= puzzle.cisterns[at].share
+    :shared(at) | :starved(at) =>
+      puzzle.outlet(victim) == at and @filled[at] < puzzle.cisterns[at].share
+  }
+
+  claim if result is :shared(at) {
+    every robber in robbers { puzzle.outlet(robber) == at }
+  }
+
+  // No net is starved by robbers whose water all ends up where its own does.
+  claim if robbers.all(robber => puzzle.outlet(robber) == puzzle.outlet(victim)) {
+    result is not :starved(_)
+  }
+
+  cistern = outlets[victim] else return :soaks_away
+  if @shortfall(puzzle, cistern) == 0 { return :has_enough(cistern) }
+  if robbers.all(robber => outlets[robber] == cistern) {
+    :shared(cistern)
+  } else {
+    :starved(cistern)
+  }
 }
 
 fn Harvest.is_enough(self, puzzle: Puzzle) -> Bool {

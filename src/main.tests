@@ -1,6 +1,6 @@
 // These tests run the real main on a simulated machine.
 import server/scenarios { CommandResult, run_command }
-import ./samples { hillside_file }
+import ./samples { blame_in, hillside_file }
 
 fn with_game(scene: fn()) {
   files = [("hill", hillside_file), ("typo", "nets 2\nwind W"), ("empty", "")]
@@ -99,5 +99,84 @@ test "other control characters in a title or a story don't reach the terminal" w
   with_game(() => {
     expect play_file("title The\u{1b}Ridge\nstory Two\u{b}cisterns\u{c}share\n{ridge}").stdout
       .contains(": The\u{fffd}Ridge ==\nTwo\u{fffd}cisterns\u{fffd}share\n")
+  })
+}
+
+// The lines of blame on the last screen of a sitting.
+fn last_blame(text: Str, input: Str) -> List<Text> {
+  played = play_file(text, input)
+  expect played.exit_code == 0 and played.stderr == ""
+  screen = played.stdout.split_text("Heights and nets").last() else panic("no screen")
+  blame_in(screen.lines().map(line => copy line))
+}
+
+test "two nets that fill one cistern are told so, unless it has enough" with scenarios {
+  file = """
+    1 5 6
+    cistern Well a1 needs 80
+    wind W 100 heights 5 to 9
+    wind E 200 heights 5 to 9
+    nets 2
+    """
+  with_game(() => {
+    expect last_blame(file, "b1 nw\nc1 nw\n") == [
+      "* In wind 1, b1 robs c1 of 16 drops, but both fill Well, which is 16 short.",
+      "* In wind 2, c1 robs b1 of 32 drops, but Well has enough.",
+    ]
+
+    expect last_blame(file, "b1 nw\nc1 nw\nwind 1\n")
+      == ["* b1 robs c1 of 16 drops, but both fill Well, which is 16 short."]
+  })
+}
+
+test "a net is starved if any robber that the line names fills another cistern" with scenarios {
+  file = """
+    1 5 6 4 0
+    cistern Well a1 needs 60
+    cistern Goats e1 needs 40
+    wind W 100 heights 4 to 9
+    nets 3
+    """
+  with_game(() => {
+    expect last_blame(file, "b1 w\nc1 w\nd1 w\n") == [
+      "* In wind 1, b1 starves c1 of 36 drops, and Goats is 7 short.",
+      "* In wind 1, b1 and c1 together starve d1 of 51 drops, and Goats is 7 short.",
+    ]
+
+    expect last_blame(file, "b1 w\nc1 w\nd1 w\nwind 1\n") == [
+      "* b1 starves c1 of 36 drops, and Goats is 7 short.",
+      "* b1 starves d1 of 15 drops, and Goats is 7 short.",
+      "* c1 robs d1 of 15 drops, but both fill Goats, which is 7 short.",
+    ]
+  })
+}
+
+test "robbers that all fill the victim's cistern are named from upwind, without one that's edge-on"
+    with scenarios {
+  file = "1 5 6 7 8\ncistern Well a1 needs 100\nwind E 100 heights 5 to 9\nnets 4\n"
+  with_game(() => {
+    expect last_blame(file, "e1 e\nd1 n\nc1 e\nb1 e\n") == [
+      "* In wind 1, e1 and c1 together rob b1 of 51 drops, but all fill Well, which is 7 short.",
+      "* In wind 1, e1 robs c1 of 36 drops, but both fill Well, which is 7 short.",
+    ]
+  })
+}
+
+test "blame is in the table's order, and nets that fill no cistern share none" with scenarios {
+  file = """
+    1 5 6
+    0 4 7
+    cistern Well a1 needs 90
+    wind W 100 heights 4 to 9
+    wind N 100 heights 4 to 9
+    nets 4
+    """
+  with_game(() => {
+    expect last_blame(file, "b2 nw\nc2 nw\nb1 nw\nc1 nw\n") == [
+      "* In wind 1, b1 robs c1 of 16 drops, but both fill Well, which is 26 short.",
+      "* In wind 1, b2 robs c2 of 16 drops, which would only soak away.",
+      "* In wind 2, b1 robs b2 of 16 drops, which would only soak away.",
+      "* In wind 2, c1 robs c2 of 16 drops, which would only soak away.",
+    ]
   })
 }

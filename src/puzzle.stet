@@ -100,9 +100,25 @@ pub fn Puzzle.course(self, from: Square) -> Course {
   }
 }
 
+// The position of the cistern that each of some squares drains to, if there is one.
+pub type Outlets = Map<Square, Size?>
+
+pub spec fn Puzzle.are_outlets(self, outlets: Outlets) -> Bool {
+  every square, outlet in outlets { outlet == @outlet(square) }
+}
+
+// Where each net drains to. A net can be named in many lines of blame, so its course is followed
+// just once, here.
+pub fn Puzzle.outlets_of(self, nets: Nets) -> Outlets {
+  claim every square: Square { result.has(square) == nets.has(square) }
+  claim @are_outlets(result)
+
+  Map.of(nets.keys(), net => (net, @course(net).cistern))
+}
+
 // Where every square drains to. Following each one's course would go over the same ground again and
 // again, so this works up from the lowest, and each square takes the outlet of the one below it.
-pub fn Puzzle.outlets(self) -> Map<Square, Size?> {
+pub fn Puzzle.outlets(self) -> Outlets {
   claim every square: Square { result.has(square) == @terrain.has(square) }
   claim every square, outlet in result { outlet == @outlet(square) }
 

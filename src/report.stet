@@ -2,17 +2,18 @@
 import unicode
 import ./board { Board }
 import ./harvest { Harvest, Verdict }
-import ./puzzle { Puzzle }
+import ./puzzle { Outlets, Puzzle }
 import ./square { Square }
 import ./wind { Robbery, Wind }
 
 // The yield under each wind, all that each robbed net has lost, and whether the layout wins.
 pub fn summary(board: Board, verdict: Verdict) -> List<Text> {
-  var lines = yield_table(board, verdict.harvests) + [""]
+  outlets = board.puzzle.outlets_of(board.nets)
+  var lines = yield_table(board, outlets, verdict.harvests) + [""]
   for at, harvest in verdict.harvests {
     wind = board.puzzle.winds[at]
     for loss in harvest.gust.losses.sorted_by(loss => table_order(loss.victim)) {
-      lines.push("* In wind {at + 1}, {accusation(board, wind, harvest, loss)}")
+      lines.push("* In wind {at + 1}, {accusation(board, outlets, wind, harvest, loss)}")
     }
   }
 
@@ -24,6 +25,7 @@ pub fn summary(board: Board, verdict: Verdict) -> List<Text> {
 // What each net does in one wind, where its catch goes, and what it costs each of the others.
 pub fn wind_detail(board: Board, wind: Wind, harvest: Harvest) -> List<Text> {
   gust = harvest.gust
+  outlets = board.puzzle.outlets_of(board.nets)
   var lines = List<Text>()
   for crossing in gust.crossings {
     square = crossing.square
@@ -46,13 +48,16 @@ pub fn wind_detail(board: Board, wind: Wind, harvest: Harvest) -> List<Text> {
     )
   }
 
-  for robbery in gust.robberies { lines.push("* {accusation(board, wind, harvest, robbery)}") }
+  for robbery in gust.robberies {
+    lines.push("* {accusation(board, outlets, wind, harvest, robbery)}")
+  }
+
   lines.push("{gust.caught()} caught + {gust.drifted} drifted away = {gust.came_in} that came in.")
   lines
 }
 
 // There's a column for each wind. Each cell ends with one character, for a * or a !.
-fn yield_table(board: Board, harvests: [Harvest]) -> List<Text> {
+fn yield_table(board: Board, outlets: Outlets, harvests: [Harvest]) -> List<Text> {
   puzzle = board.puzzle
   winds = puzzle.winds
   var rows: List<List<Text>> = [
@@ -66,7 +71,8 @@ fn yield_table(board: Board, harvests: [Harvest]) -> List<Text> {
   ]
 
   for square in board.nets.keys().sorted_by(table_order) {
-    label = "  {square.name()} facing {board.nets[square].label}, to {destination(puzzle, square)}"
+    place = destination(puzzle, outlets[square])
+    label = "  {square.name()} facing {board.nets[square].label}, to {place}"
     rows.push(row(label, harvests.map(harvest => catch_cell(harvest, square))))
   }
 
@@ -104,17 +110,25 @@ fn catch_cell(harvest: Harvest, net: Square) -> Text {
   flagged(crossing.caught, harvest.gust.robberies.any(robbery => robbery.victim == net), "*")
 }
 
-fn destination(puzzle: Puzzle, from: Square) -> Text {
-  cistern = puzzle.course(from).cistern else return "no cistern"
+fn destination(puzzle: Puzzle, outlet: Size?) -> Text {
+  cistern = outlet else return "no cistern"
   puzzle.cisterns[cistern].name
 }
 
 fn route(puzzle: Puzzle, from: Square) -> Text {
-  "{puzzle.course(from).squares.map(square => square.name()).join(" > ")}, {destination(puzzle, from)}"
+  course = puzzle.course(from)
+  "{course.squares.map(square => square.name()).join(" > ")}, {destination(puzzle, course.cistern)}"
 }
 
-// A robbery is called starving when the victim's cistern goes short in that wind.
-fn accusation(board: Board, wind: Wind, harvest: Harvest, robbery: Robbery) -> Text {
+fn accusation(
+  board: Board,
+  outlets: Outlets,
+  wind: Wind,
+  harvest: Harvest,
+  robbery: Robbery,
+) -> Text {
+  proved require board.puzzle.are_outlets(outlets)
+
   puzzle = board.puzzle
   robbers: List<Square> = match robbery.robber {
     :net(square) => [square]
@@ -122,19 +136,25 @@ fn accusation(board: Board, wind: Wind, harvest: Harvest, robbery: Robbery) -> T
   }
 
   names = listed(robbers.map(square => square.name()))
-  (robber, robs, starves) = if robbers.size == 1 {
-    (names, "robs", "starves")
+  (robber, robs, starves, both) = if robbers.size == 1 {
+    (names, "robs", "starves", "both")
   } else {
-    ("{names} together", "rob", "starve")
+    ("{names} together", "rob", "starve", "all")
   }
 
   loss = "{robbery.victim.name()} of {drops(robbery.drops)}"
-  cistern = puzzle.course(robbery.victim).cistern
-    else return "{robber} {robs} {loss}, which would only soak away."
-  name = puzzle.cisterns[cistern].name
-  shortfall = harvest.shortfall(puzzle, cistern)
-  if shortfall == 0 { return "{robber} {robs} {loss}, but {name} has enough." }
-  "{robber} {starves} {loss}, and {name} is {shortfall} short."
+  match harvest.harm(puzzle, outlets, robbers, robbery.victim) {
+    :soaks_away => "{robber} {robs} {loss}, which would only soak away."
+    :has_enough(at) => "{robber} {robs} {loss}, but {puzzle.cisterns[at].name} has enough."
+    :shared(at) => {
+      short = harvest.shortfall(puzzle, at)
+      "{robber} {robs} {loss}, but {both} fill {puzzle.cisterns[at].name}, which is {short} short."
+    }
+    :starved(at) => {
+      short = harvest.shortfall(puzzle, at)
+      "{robber} {starves} {loss}, and {puzzle.cisterns[at].name} is {short} short."
+    }
+  }
 }
 
 fn shortages(puzzle: Puzzle, harvests: [Harvest]) -> List<Text> {

@@ -260,6 +260,11 @@ fn model_accusations(
     cistern = puzzle.cisterns[outlet]
     short = cistern.share - model.filled(wind, outlet)
     if short <= 0 { return "{who} rob{s} {loss}, but {cistern.name} has enough." }
+    if not robbers.any(robber => model.outlet(robber) != outlet) {
+      count = if names.is_empty() { "both" } else { "all" }
+      return "{who} rob{s} {loss}, but {count} fill {cistern.name}, which is {short} short."
+    }
+
     "{who} starve{s} {loss}, and {cistern.name} is {short} short."
   })
 }
