@@ -93,12 +93,18 @@ These hold on a map of any size, for every wind and layout.
 - Each cistern holds exactly the catches of the nets that drain to it, and the rest soaks away.
 - A layout is judged to win exactly when those catches give every cistern its share in every wind.
   One with no nets never wins.
-- A robbery by one net names a robber that's upwind of the victim, and just the drops that the victim
-  would gain if the robber were taken down. Whenever one net changes another's catch, that's listed
-  as a robbery, once. So no net helps another, or changes anything upwind or in another lane.
-- A net that catches less than it would alone is always listed as robbed. If no one net is to blame,
-  it's listed once, for all that it has lost, as robbed by the nets in front of it. Those are just
-  the ones upwind that are in the mist and not edge-on.
+- In the list that `wind N` prints, a robbery by one net names a robber that's upwind of the victim,
+  and just the drops that the victim would gain if the robber were taken down. Whenever one net
+  changes another's catch, that's listed as a robbery, once. So no net helps another, or changes
+  anything upwind or in another lane.
+- A net that catches less than it would alone is always in that list, which the stars come from too.
+  If no one net is to blame, it's listed once, for all that it has lost, as robbed by the nets in
+  front of it. Those are just the ones upwind that are in the mist and not edge-on, and there's
+  always at least one.
+- The list that's printed under the table has one loss for each of those robbed nets, and none for
+  any other. That loss plus the net's catch is what it would catch alone.
+- A net is judged to be starved just when its cistern goes short and one of the robbers doesn't
+  drain to it. If it goes short and they all do, they're judged to share it.
 - There are never more nets than were given, and none is off the map or on a cistern.
 - A net can be hung whenever the ground is open and one is left, turned or taken down wherever one
   stands, and moved to any open ground that has no other net. It ends up where it was asked to, and
@@ -116,9 +122,10 @@ square's height. Those are only tested.
 - Typed changes, undo and which mountains count as won are compared with a plain model, over 2,000
   random commands.
 - Reading files and commands, hints and all that's printed are tested by example and with generated
-  input. The water map, the cisterns' rows, the stars and the lines of blame, with their "starves" or
-  "robs", are read off the screen and compared with the slow model.
-- A script plays mountains of 250,000 squares against a time limit.
+  input. The water map, the cisterns' rows, the stars and both views' lines of blame are read off the
+  screen and compared with the slow model. That covers the words that a line uses, the order of its
+  robbers, and the order of the lines under the table, none of which is proved.
+- Scripts play mountains of 250,000 squares, and a lane of 400 nets, against a time limit.
 - A mountain's answer is checked to win each time that its file is read, and the tests win all seven
   by following the hints.
 - A test finds every winning layout of mountains 1, 4 and 7. None of mountain 1's has a robbery, all

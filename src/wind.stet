@@ -1,5 +1,10 @@
 // One wind blowing over the whole map.
-part wind_rules, proofs/lanes, proofs/catches, proofs/robberies, proofs/joint_robberies
+part wind_rules
+part proofs/lanes
+part proofs/catches
+part proofs/robberies
+part proofs/joint_robberies
+part proofs/losses
 
 import ./compass { Direction }
 import ./lane { Drops, Percent }
@@ -129,6 +134,12 @@ pub fn Wind.blow(self, terrain: Terrain, nets: Nets) -> Gust {
 
   // Each net that has lost drops has one entry in `losses`, for all of them. No other net has one.
   claim @are_whole_losses(terrain, nets, result.losses)
+
+  // The table stars the victims of the robberies, and prints a line for each of the losses.
+  claim every victim: Square {
+    result.losses.count(loss => loss.victim == victim)
+      == Int(result.robberies.any(robbery => robbery.victim == victim))
+  }
 
   lanes = @lanes(terrain)
   var crossings = List<Crossing>(), robberies = List<Robbery>(), drifted = 0
