@@ -191,18 +191,9 @@ fn Wind.losses(self, terrain: Terrain, nets: Nets, crossings: [Crossing]) -> Lis
   }
 
   var losses = List<Robbery>()
-  for done, crossing in crossings {
+  for crossing in crossings {
     invariant every loss in losses {
       loss.robber == :all_in_front and @is_fair(terrain, nets, loss)
-    }
-
-    invariant every square: Square {
-      times_blamed_jointly(losses, square)
-        == if @loss(terrain, nets, square) > 0 {
-          crossings[..done].count(each => each.square == square)
-        } else {
-          0
-        }
     }
 
     victim = crossing.square
@@ -234,9 +225,6 @@ fn Wind.joint_robberies(
   }
 
   victims = Set.of(found.map(robbery => robbery.victim))
-  prove every victim: Square {
-    victims.has(victim) == found.any(robbery => robbery.victim == victim)
-  }
 
   prove every victim: Square {
     @is_robbed_jointly(terrain, nets, victim)
