@@ -18,6 +18,15 @@ None.
 8. Under the table, every starred catch has exactly one line of blame, and its drops plus that catch
    are what the net would catch alone. No other catch has a line.
 9. I'm never told that a net is starved when it and all the robbers named fill one cistern.
+10. What `survey` and `hint` tell me is exact. I'm never told that a mountain can't be won when some
+    layout wins it.
+11. Once I'm told that I'm N changes from a win, following the hints wins within 2N of them, however I
+    face the nets that I move or hang. So `hint` never gives up partway.
+12. Neither `survey` nor `hint` changes my nets, my undo, or which mountains are won.
+13. Both take at most five seconds longer than `look`, and the same mountain and layout always get the
+    same reply, on any machine.
+14. Neither gives up on a mountain with at most 36 squares, four nets and four winds. Nor do they on
+    the game's seven, whatever my layout, and there they take under a second.
 
 ## Other rules that a player would notice
 - A net's shadow is one square wide, and never refills.
@@ -35,6 +44,8 @@ None.
   "but both fill Well, which is 16 short", or with "all" for several robbers.
 - Hanging a net where one already stands turns that net.
 - A layout may win with nets to spare, and needn't match the mountain's answer.
+- `survey` and `hint` write a number of nets or changes as the table's last line does, as in
+  "1,000 nets".
 - Any mountain can be played at any time. Each keeps its own nets and undo, and counts as won only
   while its layout wins. Nothing is saved when the game ends.
 - A second `nets`, a second `title` or a second `answer` for one square is refused at that line, even
