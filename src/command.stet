@@ -11,6 +11,7 @@ pub type Command =
   | look
   | wind(Int)
   | hint
+  | survey
   | mountains
   | mountain(Int)
   | next
@@ -30,6 +31,7 @@ pub const help = """
   look           show the mountain and the yields again
   wind 1         follow one wind's mist across the mountain
   hint           get a nudge toward a layout that wins
+  survey         learn the fewest nets that win, and in how many ways
   mountains      list the mountains
   mountain 3     go to a mountain, leaving the nets on this one where they are
   next           go to the next mountain
@@ -53,6 +55,7 @@ pub fn parse(line: Str) -> Command {
     ["wind", number] => :wind(number.to_int() else fail usage("wind 1"))
     ["wind", ..] => fail usage("wind 1")
     ["hint"] => :hint
+    ["survey"] => :survey
     ["mountains"] => :mountains
     ["mountain", number] => :mountain(number.to_int() else fail usage("mountain 3"))
     ["mountain", ..] => fail usage("mountain 3")

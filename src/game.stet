@@ -6,6 +6,7 @@ import ./hint
 import ./maps
 import ./puzzle { Puzzle }
 import ./report
+import ./survey
 
 pub const rules = """
   Mist crosses the map in straight lanes, one square wide, and each wind brings
@@ -68,6 +69,7 @@ fn Game.obey(edit self, order: Command) -> List<Text> {
     :look => @scene()
     :wind(number) => wind_scene(@board(), number)
     :hint => [hint.next(@board()).message()]
+    :survey => survey.of(@board().puzzle).lines(@board().puzzle)
     :mountains => @mountain_list()
     :mountain(number) => @go_to(number)
     :next => if @has_next() {

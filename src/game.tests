@@ -119,7 +119,7 @@ test "the rules that are shown give the grips that are played" {
 test "every example in the help is a command" {
   var game = after([])
   examples = game.respond("help").map(line => copy line.cut_text("  ").0)
-  expect examples.size == 14
+  expect examples.size == 15
   for example in examples { expect command.parse(example) succeeds }
 }
 
@@ -146,7 +146,7 @@ test "the game is only finished when every mountain is won" {
 }
 
 const verbs: List<Text> = [
-  "", "move", "remove", "undo", "clear", "hint", "look", "wind", "mountain",
+  "", "move", "remove", "undo", "clear", "hint", "survey", "look", "wind", "mountain",
 ]
 
 const operands: List<Text> = [

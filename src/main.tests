@@ -180,3 +180,21 @@ test "blame is in the table's order, and nets that fill no cistern share none" w
     ]
   })
 }
+
+// What was said to each survey and each hint of a sitting.
+fn advice(played: CommandResult) -> List<Text> {
+  expect played.exit_code == 0 and played.stderr == ""
+  replies = played.stdout.split_text("\n\n").map(reply => copy reply)
+  replies.filter(reply => ["This ", "You're ", "Try "].any(start => reply.starts_with(start)))
+}
+
+test "a survey ignores the nets that are up" with scenarios {
+  with_game(() => {
+    input = "survey\nmountain 5\nsurvey\nmountain 7\na1 n\nb2 w\nc3 nw\nd4 ne\ne5 w\nf3 e\nsurvey\n"
+    expect advice(run_command("", input: input)) == [
+      "This mountain can be won with 2 nets and no fewer, in 1 way.",
+      "This mountain can be won with 4 nets and no fewer, in 8 ways.",
+      "This mountain can be won with 6 nets and no fewer, in 1 way.",
+    ]
+  })
+}

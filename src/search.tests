@@ -6,7 +6,8 @@ import ./mountains
 import ./samples { hillside }
 import ./wind { Nets }
 
-fn names_of_wins(puzzle: Puzzle, kept: Nets, take effort: Effort = full_effort) -> List<Text> {
+fn names_of_wins(puzzle: Puzzle, kept: Nets, allowed: Effort = full_effort) -> List<Text> {
+  var effort = allowed
   chart = chart_of(puzzle, edit effort)
   var search = Search.new(chart, chart.shares), found = List<Text>()
   search.each_win(chart.layout(kept), chart.net_limit - kept.size, edit effort, (win, edit _) => {
