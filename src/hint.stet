@@ -1,39 +1,73 @@
-// Nudges the player one step toward the answer that came with the puzzle.
+// Nudges the player one step toward the nearest win.
 import ./board { Board }
 import ./compass { Direction }
+import ./effort { Effort, TooBig, full_effort }
 import ./harvest
+import ./nearest
+import ./puzzle { Puzzle }
+import ./search
 import ./square { Square }
+import ./survey
 
-// A hint gives away a net's place before its facing, to leave the player something to work out.
+// A step gives away a net's place before its facing, to leave the player something to work out.
+pub type Step = hang(Square) | carry(Square, Square) | turn(Square, Direction) | take_down(Square)
+
+// The last two are for a mountain that's too big to work out.
 pub type Hint =
   | already_won
+  | unwinnable
+  | toward_nearest(changes: Int, Step)
+  | toward_answer(Step)
   | no_answer
-  | hang(Square)
-  | carry(Square, Square)
-  | turn(Square, Direction)
-  | take_down(Square)
 
-pub fn next(board: Board) -> Hint {
+pub fn next(board: Board, allowed: Effort = full_effort) -> Hint {
   if harvest.judge(board.puzzle, board.nets).is_win { return :already_won }
+  work_out(board, allowed) catch TooBig(_) { from_answer(board) }
+}
+
+fn work_out(board: Board, allowed: Effort) -> Hint {
+  var effort = allowed
+  chart = search.chart_of(board.puzzle, edit effort)
+  route = nearest.of_all_wins(chart, chart.layout(board.nets), edit effort) else return :unwinnable
+  step: Step = match route.first {
+    :take_down(spot) => :take_down(chart.square(spot))
+    :turn(net) => :turn(chart.square(net.spot), net.direction())
+    :carry(from, to) => :carry(chart.square(from), chart.square(to))
+    :hang(spot) => :hang(chart.square(spot))
+  }
+
+  :toward_nearest(route.changes, step)
+}
+
+fn from_answer(board: Board) -> Hint {
   answer = board.puzzle.answer
   if answer.is_empty() { return :no_answer }
 
   stray = board.nets.keys().first_where(square => not answer.has(square))
   for square, facing in answer {
-    hung = board.nets.get(square) else {
-      return if stray is some(from) { :carry(from, square) } else { :hang(square) }
-    }
+    hung = board.nets.get(square) else return :toward_answer(
+      if stray is some(from) { :carry(from, square) } else { :hang(square) }
+    )
 
-    if hung != facing and hung != facing.opposite() { return :turn(square, facing) }
+    if hung != facing and hung != facing.opposite() { return :toward_answer(:turn(square, facing)) }
   }
 
-  :take_down(stray else panic("an answer is checked to win as its file is read"))
+  :toward_answer(:take_down(stray else panic("an answer is checked to win as its file is read")))
 }
 
-pub fn Hint.message(self) -> Text {
+pub fn Hint.message(self, puzzle: Puzzle) -> Text {
   match self {
     :already_won => "This layout already wins."
+    :unwinnable => survey.cannot_be_won(puzzle)
+    :toward_nearest(changes, step) =>
+      "You're {changes.with_noun("change")} from a win. {step.message()}"
+    :toward_answer(step) => step.message()
     :no_answer => "This mountain came with no answer to take hints from."
+  }
+}
+
+fn Step.message(self) -> Text {
+  match self {
     :hang(square) => "Try a net at {square.name()}."
     :carry(from, to) => "Try moving the net at {from.name()} to {to.name()}."
     :turn(square, facing) => "Try turning the net at {square.name()} to face {facing.label}."

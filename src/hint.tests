@@ -1,27 +1,72 @@
+import random
+import ./all_layouts { facings, name, open_ground, tiny_mountain, wins, with_net }
 import ./mountains
-import ./puzzle { Puzzle }
 import ./samples { at, hillside, nets_at }
+import ./wind { Nets }
+
+const no_effort = Effort { left: 0 }
+
+fn board_with(puzzle: Puzzle, nets: Nets) -> Board {
+  var board = Board.new(puzzle)
+  for square, facing in nets { board.hang(square, facing) }
+  board
+}
+
+fn scattered(puzzle: Puzzle, start: [(u8, Direction)]) -> Board {
+  var board = Board.new(puzzle)
+  squares = puzzle.terrain.squares()
+  for (number, facing) in start {
+    // A player's refused nets just aren't hung.
+    board.hang(squares[Int(number) % squares.size], facing) catch _ {}
+  }
+
+  board
+}
+
+fn follow(edit board: Board, step: Step, guess: Direction) {
+  match step {
+    :hang(square) => board.hang(square, guess)
+    :carry(from, to) => board.carry(from, to, guess)
+    :turn(square, facing) => board.hang(square, facing)
+    :take_down(square) => board.take_down(square)
+  }
+}
+
+// Expects a win within twice the changes that any hint on the way has told of.
+fn follow_to_a_win(take board: Board, allowed: Effort, edit rng: random.Rng) {
+  var hints_left = Int.max_value()
+  loop {
+    hint = next(board, allowed)
+    if hint == :already_won { return }
+    :toward_nearest(changes, step) = hint else panic("the hints stopped, with {hint}")
+    hints_left = min(hints_left, 2 * changes) - 1
+    expect hints_left >= 0
+    follow(edit board, step, Direction.all[rng.below(8)])
+  }
+}
 
 test "from any start, following the hints wins each mountain" (
+  start: List<(u8, Direction)>,
+  seed: u8,
+) {
+  var rng = random.new(seed)
+  for puzzle in mountains.all() {
+    follow_to_a_win(scattered(puzzle, start), full_effort, edit rng)
+  }
+}
+
+test "from any start, following the hints from its answer wins each mountain" (
   start: List<(u8, Direction)>,
   guess: Direction,
 ) {
   for puzzle in mountains.all() {
-    var board = Board.new(puzzle), hints_taken = 0
-    squares = puzzle.terrain.squares()
-    for (number, facing) in start {
-      // A player's refused nets just aren't hung.
-      board.hang(squares[Int(number) % squares.size], facing) catch _ {}
-    }
-
+    var board = scattered(puzzle, start), hints_taken = 0
     loop {
-      match next(board) {
+      match next(board, no_effort) {
         :already_won => break
-        :no_answer => panic("{puzzle.title} has no answer")
-        :hang(square) => board.hang(square, guess)
-        :carry(from, to) => board.carry(from, to, none)
-        :turn(square, facing) => board.hang(square, facing)
-        :take_down(square) => board.take_down(square)
+        :toward_answer(:carry(from, to)) => board.carry(from, to, none)
+        :toward_answer(step) => follow(edit board, step, guess)
+        else => panic("{puzzle.title} has no answer")
       }
 
       hints_taken += 1
@@ -30,22 +75,110 @@ test "from any start, following the hints wins each mountain" (
   }
 }
 
+fn without(take nets: Nets, square: Square) -> Nets {
+  _ = nets.swap_remove(square)
+  nets
+}
+
+// Each change that can be made, in the order that hints prefer, with the layout that it leads to.
+fn changes_to(puzzle: Puzzle, nets: Nets) -> List<(Step, Nets)> {
+  hung = open_ground(puzzle).filter(square => nets.has(square))
+  free = open_ground(puzzle).filter(square => not nets.has(square))
+  var changes = List<(Step, Nets)>()
+  for square in hung { changes.push((:take_down(square), without(nets, square))) }
+  for square in hung {
+    for facing in facings {
+      changes.push((:turn(square, facing), with_net(nets, square, facing)))
+    }
+  }
+
+  for from in hung {
+    for to in free {
+      for facing in facings {
+        changes.push((:carry(from, to), with_net(without(nets, from), to, facing)))
+      }
+    }
+  }
+
+  if nets.size < puzzle.net_count {
+    for to in free {
+      for facing in facings { changes.push((:hang(to), with_net(nets, to, facing))) }
+    }
+  }
+
+  changes
+}
+
+// The fewest changes from each layout to a win. Every change can be reversed by another, so this
+// spreads out from the wins, a change at a time.
+fn distances(puzzle: Puzzle) -> Map<Text, Int> {
+  var edge = all_layouts.of(puzzle).filter(nets => wins(puzzle, nets))
+  var found = Map.of(edge, nets => (name(nets), 0)), distance = 0
+  while not edge.is_empty() {
+    distance += 1
+    for nets in replace(edit edge, []) {
+      for (_, changed) in changes_to(puzzle, nets) {
+        if found.has(name(changed)) { continue }
+        found[name(changed)] = distance
+        edge.push(changed)
+      }
+    }
+  }
+
+  found
+}
+
+fn by_trying_all(puzzle: Puzzle, distance_of: Map<Text, Int>, nets: Nets) -> Hint {
+  distance = distance_of.get(name(nets)) else return :unwinnable
+  if distance == 0 { return :already_won }
+  (step, _) = changes_to(puzzle, nets)
+      .first_where(((_, changed)) => distance_of[name(changed)] == distance - 1)
+    else panic("some change leads nearer")
+  :toward_nearest(distance, step)
+}
+
+test "a hint matches trying every change, from any layout" {
+  var rng = random.new(each(1..=4)), steps = List<Step>()
+  for _ in 0..20 {
+    puzzle = tiny_mountain(edit rng)
+    distance_of = distances(puzzle)
+    var layouts = all_layouts.of(puzzle)
+    rng.shuffle(edit layouts)
+    for nets in layouts.first_items(150) + [Map()] {
+      expected = by_trying_all(puzzle, distance_of, nets)
+      expect next(board_with(puzzle, nets)) == expected
+      if expected is :toward_nearest(_, step) { steps.push(step) }
+    }
+  }
+
+  expect steps.any(step => step is :take_down(_)) and steps.any(step => step is :turn(_, _))
+  expect steps.any(step => step is :carry(_, _)) and steps.any(step => step is :hang(_))
+}
+
 test "a spare net that spoils the answer is pointed out" {
   answer = nets_at([("b1", :nw), ("c2", :nw)])
   var board = Board.new(Puzzle { ..hillside(), net_count: 3, answer })
   for square, facing in answer { board.hang(square, facing.opposite()) }
-  expect next(board) == :already_won
+  expect next(board) == :already_won and next(board, no_effort) == :already_won
   board.hang(at("a2"), :w)
-  expect next(board) == :take_down(at("a2"))
+  expect next(board) == :toward_nearest(1, :take_down(at("a2")))
+  expect next(board, no_effort) == :toward_answer(:take_down(at("a2")))
 }
 
-test "a puzzle with no answer has no hints" { expect next(Board.new(hillside())) == :no_answer }
+test "a puzzle with no answer has no hints if it's too big" {
+  expect next(Board.new(hillside()), no_effort) == :no_answer
+}
 
 test "each hint is put into words" {
-  expect Hint.already_won.message() == "This layout already wins."
-  expect Hint.no_answer.message() == "This mountain came with no answer to take hints from."
-  expect Hint.hang(at("b1")).message() == "Try a net at b1."
-  expect Hint.carry(at("a2"), at("b1")).message() == "Try moving the net at a2 to b1."
-  expect Hint.turn(at("b1"), :ne).message() == "Try turning the net at b1 to face NE."
-  expect Hint.take_down(at("a2")).message() == "Try taking down the net at a2."
+  expect words(:already_won) == "This layout already wins."
+  expect words(:unwinnable) == "This mountain can't be won with 2 nets."
+  expect words(:no_answer) == "This mountain came with no answer to take hints from."
+  expect words(:toward_answer(:hang(at("b1")))) == "Try a net at b1."
+  expect words(:toward_answer(:carry(at("a2"), at("b1")))) == "Try moving the net at a2 to b1."
+  expect words(:toward_answer(:turn(at("b1"), :ne))) == "Try turning the net at b1 to face NE."
+  expect words(:toward_answer(:take_down(at("a2")))) == "Try taking down the net at a2."
+  expect words(:toward_nearest(1, :hang(at("b1"))))
+    == "You're 1 change from a win. Try a net at b1."
 }
+
+fn words(hint: Hint) -> Text { hint.message(hillside()) }

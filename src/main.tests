@@ -55,8 +55,10 @@ test "a file that can't be played is refused" with scenarios {
 test "hints give a net's place, and then its facing" with scenarios {
   with_game(() => {
     played = run_command("", input: "hint\nb2 n\nhint\n").stdout
-    expect played.contains("\nTry a net at b2.\n")
-    expect played.ends_with("\nTry turning the net at b2 to face W.\n\n")
+    expect played.contains("\nYou're 2 changes from a win. Try a net at b2.\n")
+    expect played.ends_with(
+      "\nYou're 2 changes from a win. Try turning the net at b2 to face W.\n\n"
+    )
   })
 }
 

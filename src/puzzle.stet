@@ -22,7 +22,7 @@ pub data Puzzle {
   cisterns: List<Cistern>,
   winds: List<Wind>,
   net_count: Count,
-  answer: Nets = Map(),  // A winning layout to take hints from, if the author gave one.
+  answer: Nets = Map(),  // The author's winning layout, for hints when a mountain is too big.
 } where cisterns.size > 0, winds.size > 0
 
 // The squares that water runs through, and the position of the cistern that it ends in. With no

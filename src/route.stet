@@ -1,0 +1,41 @@
+// The shortest way from one layout to another.
+import ./chart { Net }
+
+// The places are spots. A net that's moved or hung may face any way.
+pub type Change = take_down(Size) | turn(Net) | carry(Size, Size) | hang(Size)
+
+pub data Route { changes: Int, first: Change }
+
+// A change takes at most one net away and brings at most one, and can always do both if both are
+// wanted. So the fewest changes are those that take away or bring the nets that aren't in both.
+pub fn changes_between(from: [Net], to: [Net]) -> Int {
+  max(from.size, to.size) - to.count(net => from.has(net))
+}
+
+// Begins with the change that hints prefer. The layouts have to differ, and be in order.
+pub fn between(from: [Net], to: [Net]) -> Route {
+  Route { changes: changes_between(from, to), first: first_change(from, to) }
+}
+
+fn first_change(from: [Net], to: [Net]) -> Change {
+  stray = from.first_where(net => not to.has(net))
+  if from.size > to.size {
+    return :take_down((stray else panic("no two nets are alike")).spot)
+  }
+
+  turned = to.first_where(net => from.any(hung => hung.spot == net.spot and hung != net))
+  if turned is some(net) { return :turn(net) }
+
+  missing = to.first_where(net => not from.has(net)) else panic("the layouts differ")
+  if stray is some(net) { :carry(net.spot, missing.spot) } else { :hang(missing.spot) }
+}
+
+// Of two routes, a hint takes the one whose rank is lower.
+pub fn Route.rank(self) -> (Int, Int, Int, Int) {
+  match @first {
+    :take_down(spot) => (@changes, 0, spot, 0)
+    :turn(net) => (@changes, 1, net.spot, net.facing)
+    :carry(from, to) => (@changes, 2, from, to)
+    :hang(spot) => (@changes, 3, spot, 0)
+  }
+}
