@@ -200,3 +200,95 @@ test "a survey ignores the nets that are up" with scenarios {
     ]
   })
 }
+
+test "a hint leads to the nearest win, and not to the mountain's answer" with scenarios {
+  with_game(() => {
+    input = "mountain 5\ne1 ne\nd3 nw\ng2 ne\nf4 n\nhint\nf4 nw\nhint\n"
+    expect advice(run_command("", input: input)) == [
+      "You're 1 change from a win. Try turning the net at f4 to face NW.",
+      "This layout already wins.",
+    ]
+
+    file = "0 8 9\ncistern Well a1 needs 40\nwind W 100 heights 8 to 9\nnets 2\nanswer c1 W\n"
+    expect advice(play_file(file, "survey\nhint\nc1 n\nhint\n")) == [
+      "This mountain can be won with 1 net and no fewer, in 6 ways.",
+      "You're 1 change from a win. Try a net at b1.",
+      "You're 1 change from a win. Try turning the net at c1 to face NE.",
+    ]
+  })
+}
+
+test "a hint moves the first net that's out of place to the first square that wants one"
+    with scenarios {
+  with_game(() => {
+    input = "mountain 7\na1 n\nb2 w\nc3 nw\nd4 ne\ne5 w\nf3 e\nhint\n"
+    expect advice(run_command("", input: input))
+      == ["You're 5 changes from a win. Try moving the net at a1 to e1."]
+  })
+}
+
+test "a mountain with no answer has hints" with scenarios {
+  with_game(() => {
+    expect advice(play_file(ridge, "hint\nb1 w\nhint\nb1 nw\nhint\nc2 se\nhint\nsurvey\n")) == [
+      "You're 2 changes from a win. Try a net at b1.",
+      "You're 2 changes from a win. Try turning the net at b1 to face NE.",
+      "You're 1 change from a win. Try a net at c2.",
+      "This layout already wins.",
+      "This mountain can be won with 2 nets and no fewer, in 8 ways.",
+    ]
+  })
+}
+
+test "a spare net is taken down, or else moved before another is hung" with scenarios {
+  with_game(() => {
+    file = ridge.replace("nets 2", "nets 3")
+    expect advice(play_file(file, "survey\nb1 nw\nb2 w\nc2 ne\nhint\nundo\nhint\n")) == [
+      "This mountain can be won with 2 nets and no fewer, in 8 ways.",
+      "You're 1 change from a win. Try taking down the net at b2.",
+      "You're 1 change from a win. Try moving the net at b2 to c2.",
+    ]
+  })
+}
+
+test "a survey says why a mountain can't be won, and a hint only that it can't" with scenarios {
+  too_thirsty = """
+    3 8 8 2 9
+    1 2 3 0 4
+    cistern Well a2 needs 60
+    cistern Goats d2 needs 200
+    wind W 100 heights 8 to 9
+    nets 3
+    """
+  one_lane = """
+    0 8 9 8 0
+    cistern Well a1 needs 60
+    cistern Goats e1 needs 40
+    wind W 100 heights 7 to 9
+    nets 3
+    """
+  lost = "This mountain can't be won with 3 nets."
+  with_game(() => {
+    expect advice(play_file(too_thirsty, "survey\nhint\n"))
+      == ["{lost}\nNo layout gives Goats its share in every wind.", lost]
+    expect advice(play_file(one_lane, "survey\nb1 w\nhint\n"))
+      == ["{lost}\nEach cistern can get its share, but not all at once.", lost]
+  })
+}
+
+test "with many ways to win, a hint turns a net before it hangs another" with scenarios {
+  file = """
+    0 1 2 3
+    1 2 3 4
+    2 3 4 5
+    3 4 5 6
+    cistern Well a1 needs 70
+    wind W 100 heights 1 to 9
+    nets 3
+    """
+  with_game(() => {
+    expect advice(play_file(file, "survey\nd4 n\nhint\n")) == [
+      "This mountain can be won with 2 nets and no fewer, in more than 100 ways.",
+      "You're 2 changes from a win. Try turning the net at d4 to face NE.",
+    ]
+  })
+}
