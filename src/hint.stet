@@ -1,7 +1,7 @@
 // Nudges the player one step toward the nearest win.
 import ./board { Board }
 import ./compass { Direction }
-import ./effort { Effort, TooBig, full_effort }
+import ./effort { Effort, TooBig }
 import ./harvest
 import ./nearest
 import ./puzzle { Puzzle }
@@ -20,7 +20,9 @@ pub type Hint =
   | toward_answer(Step)
   | no_answer
 
-pub fn next(board: Board, allowed: Effort = full_effort) -> Hint {
+pub fn next(board: Board) -> Hint { with_effort(board, Effort.allowed_for(board.puzzle)) }
+
+fn with_effort(board: Board, allowed: Effort) -> Hint {
   if harvest.judge(board.puzzle, board.nets).is_win { return :already_won }
   work_out(board, allowed) catch TooBig(_) { from_answer(board) }
 }

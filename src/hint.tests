@@ -1,5 +1,6 @@
 import random
 import ./all_layouts { facings, name, open_ground, tiny_mountain, wins, with_net }
+import ./effort { usual_effort }
 import ./mountains
 import ./samples { at, hillside, nets_at }
 import ./wind { Nets }
@@ -36,7 +37,7 @@ fn follow(edit board: Board, step: Step, guess: Direction) {
 fn follow_to_a_win(take board: Board, allowed: Effort, edit rng: random.Rng) {
   var hints_left = Int.max_value()
   loop {
-    hint = next(board, allowed)
+    hint = with_effort(board, allowed)
     if hint == :already_won { return }
     :toward_nearest(changes, step) = hint else panic("the hints stopped, with {hint}")
     hints_left = min(hints_left, 2 * changes) - 1
@@ -51,7 +52,7 @@ test "from any start, following the hints wins each mountain" (
 ) {
   var rng = random.new(seed)
   for puzzle in mountains.all() {
-    follow_to_a_win(scattered(puzzle, start), full_effort, edit rng)
+    follow_to_a_win(scattered(puzzle, start), usual_effort, edit rng)
   }
 }
 
@@ -62,7 +63,7 @@ test "from any start, following the hints from its answer wins each mountain" (
   for puzzle in mountains.all() {
     var board = scattered(puzzle, start), hints_taken = 0
     loop {
-      match next(board, no_effort) {
+      match with_effort(board, no_effort) {
         :already_won => break
         :toward_answer(:carry(from, to)) => board.carry(from, to, none)
         :toward_answer(step) => follow(edit board, step, guess)
@@ -159,14 +160,14 @@ test "a spare net that spoils the answer is pointed out" {
   answer = nets_at([("b1", :nw), ("c2", :nw)])
   var board = Board.new(Puzzle { ..hillside(), net_count: 3, answer })
   for square, facing in answer { board.hang(square, facing.opposite()) }
-  expect next(board) == :already_won and next(board, no_effort) == :already_won
+  expect next(board) == :already_won and with_effort(board, no_effort) == :already_won
   board.hang(at("a2"), :w)
   expect next(board) == :toward_nearest(1, :take_down(at("a2")))
-  expect next(board, no_effort) == :toward_answer(:take_down(at("a2")))
+  expect with_effort(board, no_effort) == :toward_answer(:take_down(at("a2")))
 }
 
 test "a puzzle with no answer has no hints if it's too big" {
-  expect next(Board.new(hillside()), no_effort) == :no_answer
+  expect with_effort(Board.new(hillside()), no_effort) == :no_answer
 }
 
 test "each hint is put into words" {

@@ -23,12 +23,11 @@ pub type Search {
   nets_needed: List<Int>,
 }
 
-// The work of charting one square in one wind, and of setting up a search.
+// The work of charting one square in one wind. Its ground takes as much as two more winds.
 const charting_units = 40
 
 pub fn chart_of(puzzle: Puzzle, edit effort: Effort) -> Chart {
-  terrain = puzzle.terrain
-  effort.spend(charting_units * terrain.width * terrain.rows.size * (puzzle.winds.size + 2))
+  effort.spend(charting_units * puzzle.terrain.area() * (puzzle.winds.size + 2))
   Chart.new(puzzle)
 }
 

@@ -1,12 +1,12 @@
 import random
 import ./all_layouts { name, tiny_mountain }
-import ./effort { full_effort }
+import ./effort { usual_effort }
 import ./layouts
 import ./mountains
 import ./samples { hillside }
 import ./wind { Nets }
 
-fn names_of_wins(puzzle: Puzzle, kept: Nets, allowed: Effort = full_effort) -> List<Text> {
+fn names_of_wins(puzzle: Puzzle, kept: Nets, allowed: Effort = usual_effort) -> List<Text> {
   var effort = allowed
   chart = chart_of(puzzle, edit effort)
   var search = Search.new(chart, chart.shares), found = List<Text>()
@@ -42,7 +42,7 @@ test "the game's mountains have the wins that judging whole layouts finds" {
 }
 
 test "a search that's stopped can be run again" {
-  var effort = full_effort
+  var effort = usual_effort
   chart = chart_of(hillside(), edit effort)
   var search = Search.new(chart, chart.shares)
   for limit in [1, 3, 1000] {

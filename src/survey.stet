@@ -1,6 +1,6 @@
 // Works out whether a mountain can be won, and with how few nets.
 import ./chart { Chart }
-import ./effort { Effort, TooBig, full_effort }
+import ./effort { Effort, TooBig }
 import ./puzzle { Puzzle }
 import ./search { Search }
 
@@ -10,7 +10,9 @@ const most_ways_told = 100
 // no layout can serve, even with the others left short.
 pub type Survey = winnable(nets: Size, ways: Size) | unwinnable(unserved: List<Size>) | too_big
 
-pub fn of(puzzle: Puzzle, allowed: Effort = full_effort) -> Survey {
+pub fn of(puzzle: Puzzle) -> Survey { with_effort(puzzle, Effort.allowed_for(puzzle)) }
+
+fn with_effort(puzzle: Puzzle, allowed: Effort) -> Survey {
   var effort = allowed
   work_out(puzzle, edit effort) catch TooBig(_) { :too_big }
 }

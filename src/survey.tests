@@ -41,7 +41,7 @@ test "with too little effort, a survey gives up and never says anything else" {
   for _ in 0..100 {
     puzzle = tiny_mountain(edit rng)
     for left in 0..4000 by 50 {
-      survey = of(puzzle, Effort { left })
+      survey = with_effort(puzzle, Effort { left })
       if survey == :too_big { given_up += 1 } else { expect survey == of(puzzle) }
     }
   }

@@ -22,6 +22,8 @@ pub fn Terrain.height(self, square: Square) -> Height {
   @rows[square.row][square.column]
 }
 
+pub fn Terrain.area(self) -> Int { @width * @rows.size }
+
 // Every square, row by row.
 pub fn Terrain.squares(self) -> List<Square> {
   claim every square: Square { result.count_of(square) == Int(@has(square)) }
