@@ -19,6 +19,10 @@ pub Net is Ordered
 
 pub fn Net.direction(self) -> Direction { facings[@facing] }
 
+pub fn each_facing_at(spot: Size) -> List<Net> {
+  List.filled_by(facings.size, facing => Net { spot, facing })
+}
+
 // The nets that would bring a cistern something in one wind, and the most that any one of them can.
 pub data Supply { nets: List<Net> = [], most: Drops = 0 }
 
@@ -49,8 +53,7 @@ pub fn Chart.new(puzzle: Puzzle) -> Chart {
   cistern_squares = Set.of(puzzle.cisterns.map(cistern => cistern.square))
   var nets = List<Net>()
   for spot, square in squares {
-    if cistern_squares.has(square) { continue }
-    for facing in 0..facings.size { nets.push(Net { spot, facing }) }
+    if not cistern_squares.has(square) { nets.append(each_facing_at(spot)) }
   }
 
   outlet_at = puzzle.outlets()

@@ -30,7 +30,7 @@ fn with_effort(board: Board, allowed: Effort) -> Hint {
 fn work_out(board: Board, allowed: Effort) -> Hint {
   var effort = allowed
   chart = search.chart_of(board.puzzle, edit effort)
-  route = nearest.of_all_wins(chart, chart.layout(board.nets), edit effort) else return :unwinnable
+  route = nearest.find(chart, chart.layout(board.nets), effort) else return :unwinnable
   step: Step = match route.first {
     :take_down(spot) => :take_down(chart.square(spot))
     :turn(net) => :turn(chart.square(net.spot), net.direction())

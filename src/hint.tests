@@ -156,6 +156,55 @@ test "a hint matches trying every change, from any layout" {
   expect steps.any(step => step is :carry(_, _)) and steps.any(step => step is :hang(_))
 }
 
+// Tries every facing of each net that's moved or hung.
+fn expect_hints_to_a_win(board: Board, allowed: Effort, hints_left: Int) {
+  hint = with_effort(board, allowed)
+  if hint == :already_won { return }
+  :toward_nearest(changes, step) = hint else panic("the hints stopped, with {hint}")
+  expect hint == next(board) and hints_left > 0
+  guesses: [Direction] = if step is :hang(_) | :carry(_, _) { facings } else { facings[..1] }
+  for guess in guesses {
+    var changed = copy board
+    follow(edit changed, step, guess)
+    expect_hints_to_a_win(changed, allowed, min(hints_left, 2 * changes) - 1)
+  }
+}
+
+fn least_effort(board: Board) -> Int {
+  var too_little = 0, enough = usual_effort.left
+  while enough - too_little > 1 {
+    left = (too_little + enough) / 2
+    if with_effort(board, Effort { left }) == :no_answer {
+      too_little = left
+    } else {
+      enough = left
+    }
+  }
+
+  enough
+}
+
+test "with only just enough effort for the first hint, the rest still lead to a win" {
+  var rng = random.new(6), varying = 0
+  for _ in 0..150 {
+    puzzle = tiny_mountain(edit rng)
+    if next(Board.new(puzzle)) == :unwinnable { continue }
+    layouts = all_layouts.of(puzzle).filter(nets => not wins(puzzle, nets))
+    var efforts = Set<Int>()
+    for nets in List.filled_by(5, _ => layouts[rng.below(layouts.size)]) + [Map()] {
+      board = board_with(puzzle, nets)
+      left = least_effort(board)
+      expect_hints_to_a_win(board, Effort { left }, Int.max_value())
+      efforts.add(left)
+    }
+
+    if efforts.size > 1 { varying += 1 }
+  }
+
+  // Those are the mountains where it depends on the layout whether a hint gives up.
+  expect varying > 20
+}
+
 test "a spare net that spoils the answer is pointed out" {
   answer = nets_at([("b1", :nw), ("c2", :nw)])
   var board = Board.new(Puzzle { ..hillside(), net_count: 3, answer })

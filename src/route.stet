@@ -39,3 +39,17 @@ pub fn Route.rank(self) -> (Int, Int, Int, Int) {
     :hang(spot) => (@changes, 3, spot, 0)
   }
 }
+
+// Each layout that the change can lead to, in order, however a net that's moved or hung is faced.
+pub fn Change.outcomes(self, layout: [Net]) -> List<List<Net>> {
+  match self {
+    :take_down(spot) => [without(layout, spot)]
+    :turn(net) => [with_net(without(layout, net.spot), net)]
+    :carry(from, to) => chart.each_facing_at(to).map(net => with_net(without(layout, from), net))
+    :hang(spot) => chart.each_facing_at(spot).map(net => with_net(layout, net))
+  }
+}
+
+fn without(layout: [Net], spot: Size) -> List<Net> { layout.filter(net => net.spot != spot) }
+
+fn with_net(layout: [Net], net: Net) -> List<Net> { (layout + [net]).sorted() }

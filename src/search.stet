@@ -26,6 +26,9 @@ pub type Search {
 // The work of charting one square in one wind. Its ground takes as much as two more winds.
 const charting_units = 40
 
+// The work of setting out from some nets, which is mostly in making lists of them.
+const starting_units = 30
+
 pub fn chart_of(puzzle: Puzzle, edit effort: Effort) -> Chart {
   effort.spend(charting_units * puzzle.terrain.area() * (puzzle.winds.size + 2))
   Chart.new(puzzle)
@@ -52,10 +55,21 @@ pub fn Search.each_win(
   edit effort: Effort,
   visit: fn([Net], edit Effort) -> Bool fails TooBig,
 ) {
+  effort.spend(starting_units + kept.size)
   @layout = copy kept
   for net in kept { @is_taken[net.spot] = true }
   _ = @extend(room, edit effort, visit)
   for net in kept { @is_taken[net.spot] = false }
+}
+
+pub fn Search.has_win(edit self, kept: [Net], room: Size, edit effort: Effort) -> Bool {
+  var is_found = false
+  @each_win(kept, room, edit effort, (_, edit _) => {
+    is_found = true
+    false
+  })
+
+  is_found
 }
 
 // Returns false if `visit` did.

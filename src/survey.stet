@@ -44,15 +44,10 @@ fn work_out(puzzle: Puzzle, edit effort: Effort) -> Survey {
 
 fn can_serve(chart: Chart, cistern: Size, edit effort: Effort) -> Bool {
   effort.spend(chart.spot_count())
-  var shares = List.filled(chart.shares.size, 0), is_served = false
+  var shares = List.filled(chart.shares.size, 0)
   shares[cistern] = chart.shares[cistern]
   var alone = Search.new(chart, shares)
-  alone.each_win([], chart.net_limit, edit effort, (_, edit _) => {
-    is_served = true
-    false
-  })
-
-  is_served
+  alone.has_win([], chart.net_limit, edit effort)
 }
 
 pub fn Survey.lines(self, puzzle: Puzzle) -> List<Text> {

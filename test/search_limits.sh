@@ -33,6 +33,10 @@ slope 36 1 4 1000 N E NE W
 expect survey 'No layout gives Well its share in every wind.'
 expect hint "This mountain can't be won with 4 nets."
 
+# Too many wins to look at them all, but one is near.
+slope 8 7 6 1100 N W
+expect hint "You're 3 changes from a win. Try a net at b1."
+
 # Many nets, many winds and many squares.
 slope 8 8 30 7990 N
 too_big
