@@ -60,6 +60,9 @@ pub fn Game.respond(edit self, line: Str) -> List<Text> {
 }
 
 fn Game.obey(edit self, order: Command) -> List<Text> {
+  // Asking for advice changes no net, no undo and no win.
+  claim if order is :hint | :survey { identical(self, old self) }
+
   match order {
     :hang(square, facing) => @change((edit board) => board.hang(square, facing))
     :carry(from, to, facing) => @change((edit board) => board.carry(from, to, facing))

@@ -6,6 +6,23 @@ pub type Change = take_down(Size) | turn(Net) | carry(Size, Size) | hang(Size)
 
 pub data Route { changes: Int, first: Change }
 
+spec fn is_layout(nets: [Net]) -> Bool { nets.all_distinct(net => net.spot) }
+
+spec fn is_taken(layout: [Net], spot: Size) -> Bool { layout.any(net => net.spot == spot) }
+
+// The change can be played, disturbs no net that's already right, and only goes where `to` has one.
+spec fn leads_toward(change: Change, from: [Net], to: [Net]) -> Bool {
+  match change {
+    :take_down(spot) =>
+      from.size > to.size and from.any(net => net.spot == spot and not to.has(net))
+    :turn(net) => is_taken(from, net.spot) and to.has(net) and not from.has(net)
+    :carry(left, spot) => from.any(net => net.spot == left and not to.has(net))
+      and is_taken(to, spot)
+      and not is_taken(from, spot)
+    :hang(spot) => from.size < to.size and is_taken(to, spot) and not is_taken(from, spot)
+  }
+}
+
 // A change takes at most one net away and brings at most one, and can always do both if both are
 // wanted. So the fewest changes are those that take away or bring the nets that aren't in both.
 pub fn changes_between(from: [Net], to: [Net]) -> Int {
@@ -14,10 +31,14 @@ pub fn changes_between(from: [Net], to: [Net]) -> Int {
 
 // Begins with the change that hints prefer. The layouts have to differ, and be in order.
 pub fn between(from: [Net], to: [Net]) -> Route {
+  claim if is_layout(from) and is_layout(to) { leads_toward(result.first, from, to) }
+
   Route { changes: changes_between(from, to), first: first_change(from, to) }
 }
 
 fn first_change(from: [Net], to: [Net]) -> Change {
+  claim if is_layout(from) and is_layout(to) { leads_toward(result, from, to) }
+
   stray = from.first_where(net => not to.has(net))
   if from.size > to.size {
     return :take_down((stray else panic("no two nets are alike")).spot)
@@ -27,7 +48,11 @@ fn first_change(from: [Net], to: [Net]) -> Change {
   if turned is some(net) { return :turn(net) }
 
   missing = to.first_where(net => not from.has(net)) else panic("the layouts differ")
-  if stray is some(net) { :carry(net.spot, missing.spot) } else { :hang(missing.spot) }
+  if stray is some(net) { return :carry(net.spot, missing.spot) }
+
+  // All of `from` is in `to`, which has another net besides, so there's one left to hang.
+  prove if is_layout(from) { from.size < to.size } by { pigeonhole(from, net => net, to) }
+  :hang(missing.spot)
 }
 
 // Of two routes, a hint takes the one whose rank is lower.
