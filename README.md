@@ -33,7 +33,8 @@ yield in each wind, and who is to blame:
     All your nets are up. Try moving or turning one.
 
 `move d2 d3` wins, and `next` goes on. `wind 1` follows one wind across the map, `hint` gives a
-nudge, `rules` explains the symbols, and `help` lists the other commands.
+nudge, `survey` says how few nets will do, `rules` explains the symbols, and `help` lists the other
+commands.
 
 ## The rules
 - Mist crosses the map in straight lanes, one square wide, from one of eight compass points. A wind
@@ -60,10 +61,44 @@ If rounding leaves nothing to gain from any one net's going, it blames them toge
 does. In both views, a net is only "starved" if its cistern goes short, and a robber that the line
 names doesn't fill that cistern too.
 
+## Surveys and hints
+`survey` ignores the nets that are up. It gives the fewest nets that win, and how many layouts win
+with just that many, up to "more than 100". Turning a net right round makes no new layout.
+
+    This mountain can be won with 4 nets and no fewer, in 8 ways.
+
+If nothing wins, it names each cistern that no layout can serve, even with the others left short. If
+there's none, it says that each can get its share, but not all at once.
+
+    This mountain can't be won with 3 nets.
+    No layout gives Goats its share in every wind.
+
+`hint` gives the fewest changes from your layout to any that wins, and a step that brings you one
+nearer. A change is one take-down, turn, move (which may also turn the net) or hang.
+
+    You're 5 changes from a win. Try moving the net at a1 to e1.
+
+Of the steps that would do, it prefers them in that order, then the first square by rows, and then the
+first of N, NE, W and NW. It doesn't say how to face a net that you move or hang, so from N changes
+away, a win takes at most 2N hints. If nothing wins, it gives the survey's first line.
+
+### When they give up
+Neither command takes more than five seconds longer than `look`, so on a big mountain they may give
+up. Then `survey` says "This mountain is too big to survey.", and `hint` gives a step toward the
+file's answer, with no count of changes, or says that there's no answer to take hints from.
+
+- They never give up on the game's seven mountains, or on one with at most 36 squares, four nets and
+  four winds.
+- Elsewhere they stop after a fixed amount of work, a second or two's worth. It's counted and not
+  timed, so the same mountain and layout get the same reply on any machine.
+- One may answer where the other gives up. Where there are very many ways to win, `hint` may only
+  start counting once you're within a few changes of one. Once it has given a count, it doesn't give
+  up while you follow it.
+
 ## A mountain of your own
 Save this as ridge.txt, and play it with `tmp/main ridge.txt`.
 
-    # The title, the story and the answer may be left out. Hints come from the answer.
+    # The title, the story and the answer may be left out.
     title The Ridge
     story Two cisterns share one ridge.
     4 8 7 3
@@ -78,8 +113,9 @@ Save this as ridge.txt, and play it with `tmp/main ridge.txt`.
 
 Rows of heights go from north to south. Each cistern's name is one word, with a capital initial whose
 small letter no other has. A wind brings from 1 to a billion drops to a lane. A story may have
-several lines, but there's only one `title`, one `nets` and one `answer` for each square. A file with
-a mistake is refused, with exit code 2.
+several lines, but there's only one `title`, one `nets` and one `answer` for each square. An answer
+has to win, and is only used for hints when the mountain is too big to work out. A file with a mistake
+is refused, with exit code 2.
 
 ## What's proved
 These hold on a map of any size, for every wind and layout.
@@ -110,6 +146,10 @@ These hold on a map of any size, for every wind and layout.
   stands, and moved to any open ground that has no other net. It ends up where it was asked to, and
   a moved net keeps its facing unless it's given another. No other net changes, and nor does the
   mountain. A change that's refused leaves the layout as it was.
+- `survey` and `hint` change nothing: not your nets, your undo or which mountains are won.
+- Given your layout and one to aim for, the step that's chosen only disturbs a net that's out of
+  place, only goes to a free square where that layout has a net, and only hangs a net if that layout
+  has more than yours. Finding the layout to aim for, and counting the changes, are only tested.
 
 The proofs start from a mountain that has been read and a command that has been understood, and stop
 at the numbers, before they're printed. They're about calls that return, so they don't rule out a
@@ -125,9 +165,16 @@ square's height. Those are only tested.
   input. The water map, the cisterns' rows, the stars and both views' lines of blame are read off the
   screen and compared with the slow model. That covers the words that a line uses, the order of its
   robbers, and the order of the lines under the table, none of which is proved.
-- Scripts play mountains of 250,000 squares, and a lane of 400 nets, against a time limit.
+- That `survey` and `hint` are exact is tested, and isn't proved. On hundreds of tiny mountains,
+  surveys are compared with judging every layout by the slow model, and on 80, hints with trying every
+  sequence of changes. On the game's seven, the wins that are found are compared with a second search.
+- That the hints win within 2N is tested on all seven mountains, and on tiny ones with every facing
+  and only just enough work allowed for the first hint.
+- Scripts play mountains of 250,000 squares, and a lane of 400 nets, against a time limit. Another
+  asks for surveys and hints where they're slowest. Its limit is 20 seconds, and the five were
+  measured by hand.
 - A mountain's answer is checked to win each time that its file is read, and the tests win all seven
-  by following the hints.
+  by following the hints toward it.
 - A test finds every winning layout of mountains 1, 4 and 7. None of mountain 1's has a robbery, all
   of mountain 4's do, and mountain 7 has just one. That search skips layouts that can't win, and is
   compared with trying them all on 40 tiny maps.
