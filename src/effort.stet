@@ -7,7 +7,7 @@ pub data TooBig {}
 pub data Effort { left: Int }
 
 // About a second's worth, which leaves room in five for two searches on a slower machine.
-pub const usual_effort = Effort { left: 200_000_000 }
+pub const usual_effort = Effort { left: 150_000_000 }
 
 // A small mountain is never given up on. It has at most 14 million layouts, and weighing them all
 // takes about two seconds.
