@@ -1,13 +1,16 @@
 # Notes
 
 ## Open questions
-None.
+- Should a pipe ever lift water? The ticket for pipes doesn't mention heights, but SPEC.md says that
+  water never runs uphill. So a pipe whose cistern stands higher than the pipe's square is refused, as
+  one that can't be used. A level pipe is allowed. A hollow that's below every cistern can't be piped.
 
 ## Rules that must always hold
 1. In every wind, the drops caught plus the drops that drift away equal the drops that came in.
-2. Water never runs uphill.
+2. Water never runs uphill, even through a pipe: no cistern is filled from ground that's below it.
 3. I win when every cistern gets its share under every listed wind, and never otherwise.
-4. Every drop that my nets catch ends up in one place: the cistern below the net, or the ground.
+4. Every drop that my nets catch ends up in one place: the cistern that it runs or is piped to, or
+   the ground.
 5. A net only robs nets that are downwind of it. In `wind N`, a single robber is blamed for just the
    drops that the victim would gain if I took that robber down. A net that catches less than it would
    alone is always shown as robbed.
@@ -27,11 +30,14 @@ None.
     same reply, on any machine.
 14. Neither gives up on a mountain with at most 36 squares, four nets and four winds. Nor do they on
     the game's seven, whatever my layout, and there they take under a second.
+15. Every drop that enters a pipe is counted once, for that pipe's cistern and no other.
+16. A mountain with no pipes plays just as it would if the game had none, and as fast.
 
 ## Other rules that a player would notice
 - A net's shadow is one square wide, and never refills.
 - No water is kept between winds, and a cistern's share is the same in each.
-- A catch with no cistern below soaks away. It still counts as caught, and still robs those behind.
+- A catch that meets no cistern or pipe soaks away. It still counts as caught, and still robs those
+  behind.
 - A ridge shelters nothing. Mist that misses a square goes on undiminished.
 - Under the table, a line of blame names all the nets in front of its victim, farthest upwind first,
   even one that catches nothing. Those are the nets upwind in its lane that are in the mist and not
@@ -48,8 +54,10 @@ None.
   "1,000 nets".
 - Any mountain can be played at any time. Each keeps its own nets and undo, and counts as won only
   while its layout wins. Nothing is saved when the game ends.
-- A second `nets`, a second `title` or a second `answer` for one square is refused at that line, even
-  if it agrees with the first.
+- A second `nets`, a second `title`, or a second `answer` or `pipe` for one square is refused at that
+  line, even if it agrees with the first.
+- A pipe draws no water toward it, and only the water map shows it. One that changes nothing, as its
+  square drains to that cistern anyway, is allowed.
 - Cisterns may have initials that only look alike, such as a Latin A and a Greek one.
 - Each tab inside a title or a story is shown as one space, and any other control character as �.
 - `quit` or the end of input ends the game with exit code 0, whether or not it was won.
