@@ -19,9 +19,10 @@ test "no more nets can be up than there is ground for" {
 }
 
 test "a gauge's yields match the slow model" {
+  has_pipes = each(false, true)
   var rng = random.new(2)
   for round in 0..2000 {
-    (puzzle, nets) = random_mountain(edit rng, is_thin: round >= 1500)
+    (puzzle, nets) = random_mountain(edit rng, is_thin: round >= 1500, has_pipes: has_pipes)
     chart = Chart.new(puzzle)
     model = Model.new(puzzle, nets)
     var gauge = Gauge.new(chart)
@@ -36,9 +37,10 @@ test "a gauge's yields match the slow model" {
 }
 
 test "a supply has just the nets that bring its cistern something alone" {
+  has_pipes = each(false, true)
   var rng = random.new(3)
   for round in 0..200 {
-    (puzzle, _) = random_mountain(edit rng, is_thin: round >= 100)
+    (puzzle, _) = random_mountain(edit rng, is_thin: round >= 100, has_pipes: has_pipes)
     chart = Chart.new(puzzle)
     for position, wind in puzzle.winds {
       for cistern, supply in chart.currents[position].supplies {

@@ -1,5 +1,5 @@
 import random
-import ./samples { hillside, nets_at }
+import ./samples { hillside, nets_at, piped_hillside }
 import ./slow_model { Model, ModelWind, point_of, random_mountain }
 import ./square { Square }
 
@@ -24,10 +24,16 @@ test "a catch with no cistern below it soaks away" {
   expect harvest.filled == [0, 0] and harvest.soaked == 60
 }
 
+test "a piped catch fills the pipe's cistern, and not the one below it" {
+  harvest = judge(piped_hillside("b2", 1), nets_at([("b1", :w), ("b2", :nw)])).harvests[0]
+  expect harvest.filled == [0, 100] and harvest.soaked == 0
+}
+
 test "yields, robberies and wins match a slow model" {
+  has_pipes = each(false, true)
   var rng = random.new(1), wins = 0, joint_robberies = 0
   for round in 0..4000 {
-    (puzzle, nets) = random_mountain(edit rng, is_thin: round >= 3000)
+    (puzzle, nets) = random_mountain(edit rng, is_thin: round >= 3000, has_pipes: has_pipes)
     model = Model.new(puzzle, nets)
     verdict = judge(puzzle, nets)
     var is_win = true

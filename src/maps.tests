@@ -22,7 +22,7 @@ test "the overview shows heights, nets, cisterns and where water runs" {
 
 test "the water map marks each square with the cistern that a slow model finds" (seed: u32) {
   var rng = random.new(seed)
-  (puzzle, _) = random_mountain(edit rng, is_thin: false)
+  (puzzle, _) = random_mountain(edit rng, is_thin: false, has_pipes: false)
   model = Model.new(puzzle, Map())
   lines = overview(Board.new(puzzle))
   for square in puzzle.terrain.squares() {

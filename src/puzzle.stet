@@ -15,18 +15,32 @@ pub fn Cistern.initial(self) -> Char { @name.char_list()[0] }
 // The letter that marks the ground that drains to it.
 pub fn Cistern.small_initial(self) -> Char { unicode.lower_char(@initial()) }
 
+// The position of the cistern that each piped square sends its water to.
+pub type Pipes = Map<Square, Size>
+
 pub data Puzzle {
   title: Text = "",
   story: List<Text> = [],
   terrain: Terrain,
   cisterns: List<Cistern>,
+  pipes: Pipes = Map(),
   winds: List<Wind>,
   net_count: Count,
   answer: Nets = Map(),  // The author's winning layout, for hints when a mountain is too big.
-} where cisterns.size > 0, winds.size > 0
+}
+  where cisterns.size > 0,
+    winds.size > 0,
+    every cistern in cisterns { not pipes.has(cistern.square) },
+    // Water never runs uphill, even through a pipe.
+    every square, at in pipes {
+      at < cisterns.size
+        and terrain.has(square)
+        and terrain.has(cisterns[at].square)
+        and terrain.height(cisterns[at].square) <= terrain.height(square)
+    }
 
-// The squares that water runs through, and the position of the cistern that it ends in. With no
-// cistern, it soaks into the last square.
+// The squares that water runs through, and the position of the cistern that it ends in. The last
+// square has that cistern or a pipe to it. With no cistern, the water soaks in there.
 pub data Course { squares: List<Square>, cistern: Size? }
 
 pub fn Puzzle.cistern_at(self, square: Square) -> Size? {
@@ -37,6 +51,9 @@ pub fn Puzzle.cistern_at(self, square: Square) -> Size? {
 
   @cisterns.find_where(cistern => cistern.square == square)
 }
+
+// The position of the cistern that takes the water off a square, by standing there or by a pipe.
+fn Puzzle.intake_at(self, square: Square) -> Size? { @cistern_at(square) else @pipes.get(square) }
 
 pub spec fn runs_downhill(terrain: Terrain, squares: [Square]) -> Bool {
   (every square in squares { terrain.has(square) }) and every at in 1..squares.size {
@@ -58,6 +75,7 @@ pub spec fn Puzzle.outlet(self, square: Square) -> Size? {
   decreases if @terrain.has(square) { @terrain.height(square) } else { 0 }
 
   if not @terrain.has(square) { return none }
+  if @pipes.get(square) is some(cistern) { return cistern }
   if @cistern_at(square) is some(cistern) { return cistern }
   way = @terrain.downhill(square) else return none
   @outlet(square.step(way))
@@ -72,10 +90,10 @@ pub fn Puzzle.course(self, from: Square) -> Course {
   claim takes_steepest_way(@terrain, result.squares)
   claim result.cistern == @outlet(from)
 
-  // It stops at the first cistern that it meets, and otherwise only where it can't go down.
-  claim every at in 0..result.squares.size - 1 { @cistern_at(result.squares[at]) is none }
+  // It stops at the first cistern or pipe that it meets, and otherwise only where it can't go down.
+  claim every at in 0..result.squares.size - 1 { @intake_at(result.squares[at]) is none }
   claim result.squares.last() is some(end)
-    and result.cistern == @cistern_at(end)
+    and result.cistern == @intake_at(end)
     and (result.cistern is not none or @terrain.downhill(end) is none)
 
   // No cistern is ever filled from ground that's below it.
@@ -88,12 +106,12 @@ pub fn Puzzle.course(self, from: Square) -> Course {
     invariant squares.first() == from and squares.last() == here
     invariant runs_downhill(@terrain, squares) and @terrain.height(here) <= @terrain.height(from)
 
-    // The water has passed no cistern so far.
-    invariant every at in 0..squares.size - 1 { @cistern_at(squares[at]) is none }
+    // The water has passed no cistern or pipe so far.
+    invariant every at in 0..squares.size - 1 { @intake_at(squares[at]) is none }
     invariant takes_steepest_way(@terrain, squares) and @outlet(here) == @outlet(from)
     decreases @terrain.height(here)
 
-    if @cistern_at(here) is some(cistern) { return Course { squares, cistern } }
+    if @intake_at(here) is some(cistern) { return Course { squares, cistern } }
     way = @terrain.downhill(here) else return Course { squares, cistern: none }
     here = here.step(way)
     squares.push(here)
@@ -124,7 +142,7 @@ pub fn Puzzle.outlets(self) -> Outlets {
 
   var outlets = Map<Square, Size?>()
   for square in @terrain.squares().sorted_by(square => @terrain.height(square)) {
-    var outlet = @cistern_at(square)
+    var outlet = @intake_at(square)
     if outlet is none and @terrain.downhill(square) is some(way) {
       outlet = outlets[square.step(way)]
     }

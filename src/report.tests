@@ -145,9 +145,9 @@ test "one wind's detail explains each net's catch" {
   ]
 }
 
-fn random_board(edit rng: random.Rng) -> Board {
+fn random_board(edit rng: random.Rng, has_pipes: Bool) -> Board {
   is_thin = rng.below(2) == 0
-  (puzzle, nets) = random_mountain(edit rng, is_thin)
+  (puzzle, nets) = random_mountain(edit rng, is_thin, has_pipes)
   var board = Board.new(puzzle)
   for square, facing in nets { board.hang(square, facing) }
   board
@@ -156,7 +156,7 @@ fn random_board(edit rng: random.Rng) -> Board {
 test "a net is shown as robbed just when it catches less than it would alone" (seed: u32) {
   var rng = random.new(seed)
   for _ in 0..50 {
-    board = random_board(edit rng)
+    board = random_board(edit rng, has_pipes: false)
     puzzle = board.puzzle
     verdict = judge(puzzle, board.nets)
     lines = summary(board, verdict)
@@ -181,7 +181,7 @@ test "each star has one line of blame, for what the screen would show if the net
 ) {
   var rng = random.new(seed)
   for _ in 0..20 {
-    board = random_board(edit rng)
+    board = random_board(edit rng, has_pipes: false)
     puzzle = board.puzzle
     lines = summary(board, judge(puzzle, board.nets))
     for net, facing in board.nets {
@@ -206,9 +206,10 @@ fn drops_lost_by(net: Square, line: Str) -> Int? {
 }
 
 test "the printed yields, shortfalls and blame match a slow model" (seed: u32) {
+  has_pipes = each(false, true)
   var rng = random.new(seed)
   for _ in 0..20 {
-    board = random_board(edit rng)
+    board = random_board(edit rng, has_pipes)
     puzzle = board.puzzle
     verdict = judge(puzzle, board.nets)
     lines = summary(board, verdict)

@@ -30,6 +30,11 @@ pub fn hillside() -> Puzzle {
   }
 }
 
+// The same, with a pipe to the cistern at this position.
+pub fn piped_hillside(square: Str, cistern: Size) -> Puzzle {
+  Puzzle { ..hillside(), pipes: Map.of_pairs([(at(square), cistern)]) }
+}
+
 pub const hillside_file = """
   title Hillside
   nets 2

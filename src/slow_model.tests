@@ -7,7 +7,13 @@ import ./square { Square }
 import ./terrain { Height, Terrain }
 import ./wind { Nets, Wind }
 
-pub type Model { heights: List<List<Int>>, cisterns: List<Point>, nets: Map<Point, Point> }
+pub type Model {
+  heights: List<List<Int>>,
+  cisterns: List<Point>,
+  pipes: Map<Point, Point>,
+  nets: Map<Point, Point>,
+}
+
 pub type ModelWind { from: Point, drops: Int, low: Int, high: Int }
 pub type Point = (Int, Int)
 
@@ -26,6 +32,9 @@ pub fn Model.new(puzzle: Puzzle, nets: Nets) -> Model {
   Model {
     heights: puzzle.terrain.rows.map(row => row.map(height => Int(height))),
     cisterns: puzzle.cisterns.map(cistern => point_of(cistern.square)),
+    pipes: Map.of_pairs(
+      puzzle.pipes.map((square, at) => (point_of(square), point_of(puzzle.cisterns[at].square)))
+    ),
     nets: Map.of(nets.keys(), square => (point_of(square), point_toward(nets[square]))),
   }
 }
@@ -51,6 +60,7 @@ pub fn Model.caught(self, wind: ModelWind, point: Point) -> Int {
 
 pub fn Model.outlet(self, point: Point) -> Int? {
   if @cisterns.find(point) is some(cistern) { return cistern }
+  if @pipes.get(point) is some(far_end) { return @outlet(far_end) }
   (x, y) = point
 
   // This square comes first, so it wins a tie.
@@ -115,9 +125,24 @@ pub fn Model.losses(self, wind: ModelWind) -> List<(List<Point>, Point, Int)> {
 
 pub fn point_of(square: Square) -> Point { (square.column, square.row) }
 
+// Lays up to three pipes, wherever one may go.
+pub fn with_random_pipes(take puzzle: Puzzle, edit rng: random.Rng) -> Puzzle {
+  terrain = puzzle.terrain
+  squares = terrain.squares()
+  var pipes = Map<Square, Size>()
+  for _ in 0..3 {
+    square = squares[rng.below(squares.size)]
+    to = rng.below(puzzle.cisterns.size)
+    if puzzle.cisterns.any(cistern => cistern.square == square) { continue }
+    if terrain.height(square) >= terrain.height(puzzle.cisterns[to].square) { pipes[square] = to }
+  }
+
+  Puzzle { ..puzzle, pipes }
+}
+
 // Small, low and crowded, so that ties, shared lanes and wins are all common. In thin mist,
 // rounding often decides who is robbed.
-pub fn random_mountain(edit rng: random.Rng, is_thin: Bool) -> (Puzzle, Nets) {
+pub fn random_mountain(edit rng: random.Rng, is_thin: Bool, has_pipes: Bool) -> (Puzzle, Nets) {
   width = rng.between(2, 5)
   rows = List.filled_by(rng.between(1, 5), _ => List.filled_by(width, _ => Height(rng.below(5))))
   terrain = Terrain { width, rows }
@@ -141,5 +166,6 @@ pub fn random_mountain(edit rng: random.Rng, is_thin: Bool) -> (Puzzle, Nets) {
     high: rng.between(2, 4),
   })
 
-  (Puzzle { terrain, cisterns, winds, net_count: 12 }, nets)
+  puzzle = Puzzle { terrain, cisterns, winds, net_count: 12 }
+  (if has_pipes { with_random_pipes(puzzle, edit rng) } else { puzzle }, nets)
 }
