@@ -4,7 +4,7 @@ import ./board { Board }
 import ./compass { Direction }
 import ./harvest
 import ./lane { Drops }
-import ./puzzle { Cistern, Count, Puzzle }
+import ./puzzle { Cistern, Count, Pipes, Puzzle }
 import ./square { Square }
 import ./terrain { Height, Terrain }
 import ./wind { Nets, Wind }
@@ -18,6 +18,7 @@ type Draft {
   story: List<Text> = [],
   rows: List<List<Height>> = [],
   cisterns: List<Cistern> = [],
+  pipes: Map<Square, Text> = Map(),  // Each has its cistern's name.
   winds: List<Wind> = [],
   net_count: Count? = none,
   answer: Nets = Map(),
@@ -48,13 +49,18 @@ fn Draft.add(edit self, line: Str) {
     }
     ["wind", from, drops, "heights", low, "to", high] => @add_wind(from, drops, low, high)
     ["cistern", name, square, "needs", share] => @add_cistern(name, square, share)
+    ["pipe", square, "to", name] => @add_pipe(read_square(square), name)
     ["answer", square, facing] => @add_answer(read_square(square), facing)
     ["nets", ..] => fail mistake("expected a line like: nets 3")
     ["wind", ..] => fail mistake("expected a line like: wind NW 100 heights 4 to 7")
     ["cistern", ..] => fail mistake("expected a line like: cistern Well c4 needs 60")
+    ["pipe", square, ..] if Square.parse(square) is some(place) =>
+      fail mistake("expected a line like: pipe {place.name()} to Well")
+    ["pipe", ..] => fail mistake("expected a line like: pipe c2 to Well")
     ["answer", ..] => fail mistake("expected a line like: answer c2 NW")
-    else =>
-      fail mistake("expected a row of heights, or title, story, nets, wind, cistern or answer")
+    else => fail mistake(
+      "expected a row of heights, or title, story, nets, wind, cistern, pipe or answer"
+    )
   }
 }
 
@@ -99,6 +105,11 @@ fn Draft.add_cistern(edit self, name: Str, square: Str, share: Str) {
   @cisterns.push(cistern)
 }
 
+fn Draft.add_pipe(edit self, square: Square, name: Str) {
+  if @pipes.has(square) { fail mistake("there's already a pipe at {square.name()}") }
+  @pipes[square] = name
+}
+
 fn Draft.add_answer(edit self, square: Square, facing: Str) {
   if @answer.has(square) {
     fail mistake("the answer already has a net at {square.name()}")
@@ -119,16 +130,39 @@ fn Draft.finish(take self) -> Puzzle {
     fail mistake("the cistern {lost.name} is off the map")
   }
 
+  pipes = lay_pipes(terrain, @cisterns, @pipes)
   puzzle = Puzzle {
     title: @title else "Untitled",
     story: @story,
     terrain,
     cisterns: @cisterns,
+    pipes,
     winds: @winds,
     net_count,
   }
 
   if @answer.is_empty() { puzzle } else { with_answer(puzzle, @answer) }
+}
+
+fn lay_pipes(terrain: Terrain, cisterns: [Cistern], named: Map<Square, Text>) -> Pipes {
+  var pipes = Map<Square, Size>()
+  for square, name in named {
+    pipe = "the pipe at {square.name()}"
+    if not terrain.has(square) { fail mistake("{pipe} is off the map") }
+    if cisterns.first_where(cistern => cistern.square == square) is some(under) {
+      fail mistake("{pipe} is on the cistern {under.name}")
+    }
+
+    at = cisterns.find_where(cistern => cistern.name == name)
+      else fail mistake("{pipe} goes to {name}, but no cistern has that name")
+    if terrain.height(cisterns[at].square) > terrain.height(square) {
+      fail mistake("{pipe} is lower than {name}, and water never runs uphill")
+    }
+
+    pipes[square] = at
+  }
+
+  pipes
 }
 
 // Plays the answer as a player would, so that no hint can mislead.

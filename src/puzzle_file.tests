@@ -1,4 +1,4 @@
-import ./samples { hillside, hillside_file, nets_at }
+import ./samples { at, hillside, hillside_file, nets_at, piped_hillside }
 
 fn complaint(text: Str) -> Text {
   _ = parse(text) catch found { return found.message }
@@ -70,6 +70,46 @@ test "a name is refused if the map has no small letter of its own for it" {
     == "𝐈 has no small letter, which the map needs to show what drains to 𝐈nn"
 }
 
+test "a pipe's line may come anywhere, and several pipes may go to one cistern" {
+  expect parse("pipe D2 to Goats\n{hillside_file}") == piped_hillside("d2", 1)
+  expect parse("pipe d1 to Well\n{hillside_file}\npipe c1 to Well").pipes
+    == Map.of_pairs([(at("d1"), Size(0)), (at("c1"), Size(0))])
+}
+
+test "a pipe that can't be used is refused, by its square" {
+  expect complaint_about("pipe e1 to Well") == "the pipe at e1 is off the map"
+  expect complaint_about("pipe a4 to Well") == "the pipe at a4 is off the map"
+  expect complaint_about("pipe a0 to Well") == "a0 isn't a square, such as c4"
+  expect complaint_about("pipe c3 to {each("Well", "Goats")}")
+    == "the pipe at c3 is on the cistern Goats"
+  expect complaint_about("pipe d1 to Old Well") == "expected a line like: pipe d1 to Well"
+  expect complaint_about("pipe to Well") == "expected a line like: pipe c2 to Well"
+}
+
+test "a pipe's cistern has to be spelled exactly" {
+  name = each("Goat", "goats", "GOATS", "G", "Goats.", "c3")
+  expect complaint_about("pipe d1 to {name}")
+    == "the pipe at d1 goes to {name}, but no cistern has that name"
+}
+
+test "a second pipe for one square is refused, however it's spelled and wherever it goes" {
+  again = "pipe {each("d1", "D1", "d01")} to {each("Well", "Goats")}"
+  expect complaint_about("pipe d1 to Well\n{again}") == "there's already a pipe at d1"
+}
+
+// Goats stands at 2, between d3 and the Well, which are both at 1.
+test "a pipe may be level and pass under higher ground, but can't lift water" {
+  expect complaint_about("pipe d3 to Well") == "accepted"
+  expect complaint_about("pipe d3 to Goats")
+    == "the pipe at d3 is lower than Goats, and water never runs uphill"
+}
+
+test "an answer is judged with the pipes, even those that come after it" {
+  expect complaint_about("answer b1 nw\nanswer d2 nw") == "the answer doesn't win"
+  expect complaint_about("answer b1 nw\nanswer d2 nw\npipe d2 to Goats") == "accepted"
+  expect complaint_about("answer b1 nw\nanswer c2 nw\npipe c2 to Well") == "the answer doesn't win"
+}
+
 test "a puzzle needs all of its parts" {
   expect complaint("") == "there's no row of heights"
   expect complaint("2 1") == "there's no cistern"
@@ -84,7 +124,7 @@ test "an answer has to be playable, and has to win" {
 }
 
 test "a damaged file is read or refused, and never panics" (position: u8, patch: Text, cut: u8) {
-  file = "{hillside_file}\nanswer b1 nw\nanswer c2 nw"
+  file = "{hillside_file}\nanswer b1 nw\nanswer c2 nw{each("", "\npipe d3 to Well")}"
   start = Int(position) % file.size
   _ = complaint(file[..start] + patch + file[min(start + Int(cut) % 4, file.size)..])
 }
