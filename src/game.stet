@@ -20,10 +20,15 @@ pub const rules = """
   The catch runs to the lowest of the four squares beside it, and on down until
   it meets a cistern. Where no square beside it is lower, it soaks away.
 
+  A mountain's file may lay pipes, though you can't. Water that reaches a pipe's
+  square, or is caught there, goes straight to its cistern, which is never
+  higher. A net may stand on a pipe, and a pipe does nothing to the mist.
+
   You win when one layout gives every cistern its share in every wind.
 
   On the map, a capital letter is a cistern, and a small one shows which cistern
-  that square drains to. A dot means none. A net is drawn as seen from above:
+  that square drains to. A dot means none, and = is a pipe, so g= is piped to G.
+  A net is drawn as seen from above:
     | faces W or E    - faces N or S    / faces NW or SE    \\ faces NE or SW
   """
 

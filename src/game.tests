@@ -116,6 +116,12 @@ test "the rules that are shown give the grips that are played" {
     )
 }
 
+test "the rules explain pipes and their mark" {
+  var game = after([])
+  shown = game.respond("rules").join(" ")
+  expect shown.contains("goes straight to its cistern") and shown.contains("= is a pipe")
+}
+
 test "every example in the help is a command" {
   var game = after([])
   examples = game.respond("help").map(line => copy line.cut_text("  ").0)

@@ -59,6 +59,7 @@ fn mark(board: Board, square: Square) -> Text {
 // The cistern that a square drains to, and the first step of the way there.
 fn flow(puzzle: Puzzle, square: Square, outlet: Size?) -> Text {
   if puzzle.cistern_at(square) is some(here) { return "{puzzle.cisterns[here].initial()} " }
+  if puzzle.pipes.get(square) is some(to) { return "{puzzle.cisterns[to].small_initial()}=" }
   way = puzzle.terrain.downhill(square) else return "· "
   cistern = outlet else return "·{way.arrow}"
   "{puzzle.cisterns[cistern].small_initial()}{way.arrow}"

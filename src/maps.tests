@@ -1,6 +1,6 @@
 import random
 import ./puzzle_file
-import ./samples { at, hillside }
+import ./samples { at, hillside, piped_hillside }
 import ./slow_model { Model, point_of, random_mountain }
 
 fn two_nets() -> Board {
@@ -20,15 +20,29 @@ test "the overview shows heights, nets, cisterns and where water runs" {
     """
 }
 
+test "a pipe is shown on the water map, even in a hollow or under a net" {
+  var board = Board.new(piped_hillside("d3", 0))
+  board.hang(at("d3"), :w)
+  expect overview(board).join("\n") == """
+    Heights and nets    Where water runs
+       a  b  c  d          a  b  c  d
+    1  7  8  8  8       1  w↓ w↓ g↓ w↓
+    2  5  6  6  6       2  w↓ w↓ g↓ w↓
+    3  1W 3  2G 1|      3  W  w← G  w=
+    """
+}
+
 test "the water map marks each square with the cistern that a slow model finds" (seed: u32) {
   var rng = random.new(seed)
-  (puzzle, _) = random_mountain(edit rng, is_thin: false, has_pipes: false)
+  (puzzle, _) = random_mountain(edit rng, is_thin: false, has_pipes: each(false, true))
   model = Model.new(puzzle, Map())
   lines = overview(Board.new(puzzle))
   for square in puzzle.terrain.squares() {
     cells = lines[2 + square.row].words().list()
     letter = if model.outlet(point_of(square)) is some(cistern) { ["w", "g"][cistern] } else { "·" }
-    expect cells.last_items(puzzle.terrain.width)[square.column].lower_ascii().starts_with(letter)
+    cell = cells.last_items(puzzle.terrain.width)[square.column]
+    expect cell.lower_ascii().starts_with(letter)
+    expect cell.ends_with("=") == puzzle.pipes.has(square)
   }
 }
 

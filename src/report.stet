@@ -117,7 +117,9 @@ fn destination(puzzle: Puzzle, outlet: Size?) -> Text {
 
 fn route(puzzle: Puzzle, from: Square) -> Text {
   course = puzzle.course(from)
-  "{course.squares.map(square => square.name()).join(" > ")}, {destination(puzzle, course.cistern)}"
+  way = course.squares.map(square => square.name()).join(" > ")
+  is_piped = course.squares.last() is some(end) and puzzle.pipes.has(end)
+  "{way}, {if is_piped { "piped to " } else { "" }}{destination(puzzle, course.cistern)}"
 }
 
 fn accusation(

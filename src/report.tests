@@ -1,7 +1,7 @@
 import random
 import ./compass { Direction }
 import ./harvest { gather, judge }
-import ./samples { at, blame_in, hillside }
+import ./samples { at, blame_in, hillside, piped_hillside }
 import ./slow_model { Model, ModelWind, Point, point_of, random_mountain }
 
 fn board_with(nets: [(Str, Direction)]) -> Board {
@@ -143,6 +143,14 @@ test "one wind's detail explains each net's catch" {
     "c1 meets 100 drops at a slant, and catches 40: c1 > c2 > c3, Goats.",
     "40 caught + 360 drifted away = 400 that came in.",
   ]
+}
+
+test "a route ends at a pipe, and is only called piped if it does" {
+  puzzle = piped_hillside("b2", 0)
+  expect route(puzzle, at("b1")) == "b1 > b2, piped to Well"
+  expect route(puzzle, at("b2")) == "b2, piped to Well"
+  expect route(puzzle, at("b3")) == "b3 > a3, Well"
+  expect route(puzzle, at("d2")) == "d2 > d3, no cistern"
 }
 
 fn random_board(edit rng: random.Rng, has_pipes: Bool) -> Board {
