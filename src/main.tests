@@ -292,3 +292,109 @@ test "with many ways to win, a hint turns a net before it hangs another" with sc
     ]
   })
 }
+
+// Without a pipe, c2 is a hollow.
+const hollow = """
+  8 9 8 7 6
+  7 8 5 6 4
+  3 6 7 4 3
+  1 4 5 3 2
+  cistern Well a4 needs 60
+  cistern Goats e4 needs 60
+  wind W 100 heights 8 to 9
+  nets 2
+  """
+
+test "a pipe saves the catch that would soak into a hollow" with scenarios {
+  with_game(() => {
+    played = play_file("{hollow}\npipe c2 to Goats", "b2 w\nwind 1\na1 w\n").stdout
+    expect played.contains(
+      "\nb2 meets 100 drops head-on, and catches 60: b2 > c2, piped to Goats.\n"
+    )
+    expect played.trim_end().ends_with("""
+      Heights and nets     Where water runs
+         a  b  c  d  e        a  b  c  d  e
+      1  8| 9  8  7  6     1  w↓ g→ g↓ g→ g↓
+      2  7  8| 5  6  4     2  w↓ g→ g= g→ g↓
+      3  3  6  7  4  3     3  w↓ w← g→ g→ g↓
+      4  1W 4  5  3  2G    4  W  w← g→ g→ G
+
+      Wind                       1
+        blows from               W
+        mist at heights        8-9
+        drops in each lane     100
+      Came in                  400
+      Drifted away             280
+      Caught                   120
+        a1 facing W, to Well    60
+        b2 facing W, to Goats   60
+      Well needs 60             60
+      Goats needs 60            60
+
+      Every cistern gets its share in every wind. The village drinks!
+      """)
+  })
+}
+
+test "nets on two pipes to one cistern both fill it" with scenarios {
+  file = "pipe c2 to Goats\npipe a2 to Goats\n{hollow}"
+    .replace("a4 needs 60", "a4 needs 40")
+    .replace("e4 needs 60", "e4 needs 100")
+    .replace("8 to 9", "5 to 9")
+    .replace("nets 2", "nets 3")
+  blame = "a2 robs c2 of 36 drops, but both fill Goats, which is 16 short."
+  with_game(() => {
+    played = play_file(file, "c2 w\na2 w\nwind 1\n").stdout
+    expect played.contains("\n2  7| 8  5| 6  4     2  g= g→ g= g→ g↓\n")
+    expect played.contains("\n* In wind 1, {blame}\n")
+    expect played.trim_end().ends_with("""
+      a2 meets 100 drops head-on, and catches 60: a2, piped to Goats.
+      c2 meets 40 drops head-on, and catches 24: c2, piped to Goats.
+      * {blame}
+      84 caught + 316 drifted away = 400 that came in.
+      """)
+  })
+}
+
+test "water takes the first pipe that it meets" with scenarios {
+  with_game(() => {
+    played = play_file("{hollow}\npipe c1 to Well\npipe c2 to Goats", "b1 w\nb2 w\nwind 1\n").stdout
+    expect played.contains("\n1  8  9| 8  7  6     1  w↓ w→ w= g→ g↓\n")
+    expect played.contains("The village drinks!")
+    expect played.trim_end().ends_with("""
+      b1 meets 100 drops head-on, and catches 60: b1 > c1, piped to Well.
+      b2 meets 100 drops head-on, and catches 60: b2 > c2, piped to Goats.
+      120 caught + 280 drifted away = 400 that came in.
+      """)
+  })
+}
+
+test "an answer, a survey and the hints count piped water" with scenarios {
+  file = hollow.replace("needs 60", "needs 40")
+    + "\nwind N 100 heights 7 to 8\nanswer a1 NW\nanswer b2 NW\npipe c2 to Goats"
+  with_game(() => {
+    expect advice(play_file(file, "survey\nhint\na1 nw\nhint\nb2 w\nhint\n")) == [
+      "This mountain can be won with 2 nets and no fewer, in 4 ways.",
+      "You're 2 changes from a win. Try a net at a1.",
+      "You're 1 change from a win. Try a net at b2.",
+      "You're 1 change from a win. Try turning the net at b2 to face NE.",
+    ]
+  })
+}
+
+test "a file with a pipe that can't be used is refused" with scenarios {
+  (lines, complaint) = each(
+    ("pipe c2 to Goat", "mine: the pipe at c2 goes to Goat, but no cistern has that name"),
+    ("pipe c2 to Goats\npipe c2 to Well", "mine:10: there's already a pipe at c2"),
+    ("pipe e4 to Well", "mine: the pipe at e4 is on the cistern Goats"),
+    ("pipe f2 to Goats", "mine: the pipe at f2 is off the map"),
+    (
+      "cistern Inn b1 needs 1\npipe c2 to Inn",
+      "mine: the pipe at c2 is lower than Inn, and water never runs uphill",
+    ),
+  )
+  with_game(() => {
+    expect play_file("{hollow}\n{lines}")
+      == CommandResult { exit_code: 2, stderr: "nets: {complaint}\n" }
+  })
+}

@@ -26,6 +26,8 @@ test "every mountain has an answer that wins, and that needs all of its nets" {
   }
 }
 
+test "no mountain has a pipe" { expect all().all(puzzle => puzzle.pipes.is_empty()) }
+
 fn mountain(number: Size) -> Puzzle { all()[number - 1] }
 
 fn has_robbery(puzzle: Puzzle, nets: Nets) -> Bool {
