@@ -2,7 +2,7 @@
 import random
 import ./compass { Direction }
 import ./puzzle { Cistern, Puzzle }
-import ./slow_model { Model, ModelWind }
+import ./slow_model { Model, ModelWind, with_random_pipes }
 import ./square { Square }
 import ./terrain { Height, Terrain }
 import ./wind { Nets, Wind }
@@ -57,7 +57,7 @@ pub fn name(nets: Nets) -> Text {
 }
 
 // Six or eight squares, with the cisterns lowest. In thin mist, rounding often decides who wins.
-pub fn tiny_mountain(edit rng: random.Rng) -> Puzzle {
+pub fn tiny_mountain(edit rng: random.Rng, has_pipes: Bool = false) -> Puzzle {
   (width, depth) = [(6, 1), (1, 6), (3, 2), (2, 3), (4, 2)][rng.below(5)]
   var rows = List.filled_by(depth, _ => List.filled_by(width, _ => Height(rng.between(1, 5))))
   var squares = Terrain { width, rows }.squares()
@@ -78,5 +78,6 @@ pub fn tiny_mountain(edit rng: random.Rng) -> Puzzle {
   })
 
   net_count = rng.between(1, if squares.size == 6 { 5 } else { 3 })
-  Puzzle { terrain: Terrain { width, rows }, cisterns, winds, net_count }
+  puzzle = Puzzle { terrain: Terrain { width, rows }, cisterns, winds, net_count }
+  if has_pipes { with_random_pipes(puzzle, edit rng) } else { puzzle }
 }

@@ -139,9 +139,11 @@ fn by_trying_all(puzzle: Puzzle, distance_of: Map<Text, Int>, nets: Nets) -> Hin
 }
 
 test "a hint matches trying every change, from any layout" {
+  set_time_limit(120s)
+  has_pipes = each(false, true)
   var rng = random.new(each(1..=4)), steps = List<Step>()
-  for _ in 0..20 {
-    puzzle = tiny_mountain(edit rng)
+  for _ in 0..30 {
+    puzzle = tiny_mountain(edit rng, has_pipes)
     distance_of = distances(puzzle)
     var layouts = all_layouts.of(puzzle)
     rng.shuffle(edit layouts)

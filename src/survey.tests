@@ -21,9 +21,10 @@ fn by_trying_all(puzzle: Puzzle) -> Survey {
 }
 
 test "a survey matches trying every layout" {
+  has_pipes = each(false, true)
   var rng = random.new(2), winnable = 0, unserved = 0, not_at_once = 0
   for _ in 0..400 {
-    puzzle = tiny_mountain(edit rng)
+    puzzle = tiny_mountain(edit rng, has_pipes)
     expected = by_trying_all(puzzle)
     expect of(puzzle) == expected
     match expected {
