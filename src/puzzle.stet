@@ -53,7 +53,11 @@ pub fn Puzzle.cistern_at(self, square: Square) -> Size? {
 }
 
 // The position of the cistern that takes the water off a square, by standing there or by a pipe.
-fn Puzzle.intake_at(self, square: Square) -> Size? { @cistern_at(square) else @pipes.get(square) }
+fn Puzzle.intake_at(self, square: Square) -> Size? {
+  // This runs at every step of a course, where even looking in an empty map is a tenth of the work.
+  if @pipes.is_empty() { return @cistern_at(square) }
+  @cistern_at(square) else @pipes.get(square)
+}
 
 pub spec fn runs_downhill(terrain: Terrain, squares: [Square]) -> Bool {
   (every square in squares { terrain.has(square) }) and every at in 1..squares.size {

@@ -131,6 +131,8 @@ fn Draft.finish(take self) -> Puzzle {
   }
 
   pipes = lay_pipes(terrain, @cisterns, @pipes)
+
+  // allow(slow-guard): it runs once for each file.
   puzzle = Puzzle {
     title: @title else "Untitled",
     story: @story,
