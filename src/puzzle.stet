@@ -54,6 +54,8 @@ pub fn Puzzle.cistern_at(self, square: Square) -> Size? {
 
 // The position of the cistern that takes the water off a square, by standing there or by a pipe.
 fn Puzzle.intake_at(self, square: Square) -> Size? {
+  claim if @pipes.get(square) is some(to) { result == to } else { result == @cistern_at(square) }
+
   // This runs at every step of a course, where even looking in an empty map is a tenth of the work.
   if @pipes.is_empty() { return @cistern_at(square) }
   @cistern_at(square) else @pipes.get(square)
@@ -100,7 +102,12 @@ pub fn Puzzle.course(self, from: Square) -> Course {
     and result.cistern == @intake_at(end)
     and (result.cistern is not none or @terrain.downhill(end) is none)
 
-  // No cistern is ever filled from ground that's below it.
+  // Water that meets a pipe goes to that pipe's cistern, and to no other.
+  claim every square in result.squares {
+    if @pipes.get(square) is some(to) { result.cistern == to and result.squares.last() == square }
+  }
+
+  // No cistern is ever filled from ground that's below it, even through a pipe.
   claim if result.cistern is some(filled) {
     @terrain.height(@cisterns[filled].square) <= @terrain.height(from)
   }

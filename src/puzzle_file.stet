@@ -147,6 +147,17 @@ fn Draft.finish(take self) -> Puzzle {
 }
 
 fn lay_pipes(terrain: Terrain, cisterns: [Cistern], named: Map<Square, Text>) -> Pipes {
+  // No pipe is lost or made up, and each goes to the cistern that its line names.
+  claim if succeeds {
+    every square: Square { result.has(square) == named.has(square) }
+  }
+
+  claim if succeeds {
+    every square, at in result {
+      at < cisterns.size and named.get(square) == cisterns[at].name
+    }
+  }
+
   var pipes = Map<Square, Size>()
   for square, name in named {
     pipe = "the pipe at {square.name()}"
