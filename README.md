@@ -43,6 +43,7 @@ commands.
   down. It works from either side. What it catches is gone from the lane.
 - The catch runs to the lowest of the four squares beside it, and on down until it meets a cistern.
   A tie goes to the first of north, east, south and west. With no lower square, it soaks away.
+- On a mountain of your own, a pipe may take the water from a square straight to a cistern.
 - You win when one layout gives every cistern its share in every wind.
 
 ## Who is to blame
@@ -117,6 +118,25 @@ several lines, but there's only one `title`, one `nets` and one `answer` for eac
 has to win, and is only used for hints when the mountain is too big to work out. A file with a mistake
 is refused, with exit code 2.
 
+### Pipes
+A line like this, anywhere in the file, lays a pipe:
+
+    pipe c2 to Goats
+
+Water that reaches c2, or is caught there, then goes straight to Goats, instead of running on or
+soaking away. It counts as any other water does. The pipe is buried, so it may be any length, and what
+lies along its way doesn't matter. Several may go to one cistern. A net may stand on a pipe's square,
+and a pipe does nothing to the mist. The game's seven mountains have none, and a player can't lay one.
+
+The water map shows that square as the cistern's small letter and `=`, as in `g=`. In `wind 1`, a route
+ends there:
+
+    b2 meets 100 drops head-on, and catches 60: b2 > c2, piped to Goats.
+
+Water never runs uphill, so the cistern has to be no higher than the pipe's square. A pipe is also a
+mistake if it's off the map, on a cistern or on another pipe's square, or if no cistern's name is
+spelled exactly so.
+
 ## What's proved
 These hold on a map of any size, for every wind and layout.
 - A wind crosses each square once, and brings its drops in at each square of the upwind edge. The
@@ -124,7 +144,11 @@ These hold on a map of any size, for every wind and layout.
 - Each net catches just what the rules above say, from its height, its facing and the nets upwind.
   One that stands above or below the mist catches nothing.
 - Water only steps to the lowest square beside it, with ties as above, and only if that's lower. It
-  stops at the first cistern, or where it can't go down. No cistern is filled from ground below it.
+  stops at the first cistern or pipe, or where it can't go down. No cistern is filled from ground
+  below it. For pipes, that rests on a check of their heights each time that a mountain is read.
+- Water that meets a pipe goes to that pipe's cistern and no other, and is counted there once.
+- Once a file's lines have been read, its pipes are laid on just the squares that they give, each to
+  the cistern that's named, or else the file is refused. Which pipes are refused is only tested.
 - The table that the water map is drawn from gives each square the cistern that its water reaches.
 - Each cistern holds exactly the catches of the nets that drain to it, and the rest soaks away.
 - A layout is judged to win exactly when those catches give every cistern its share in every wind.
@@ -158,7 +182,7 @@ square's height. Those are only tested.
 
 ## What's only tested or checked
 - Each cistern's yield, each robbery and the verdict are compared with a slow model on 4,000 random
-  mountains. That model shares no code with the game.
+  mountains, and on 4,000 more with up to three pipes. That model shares no code with the game.
 - Typed changes, undo and which mountains count as won are compared with a plain model, over 2,000
   random commands.
 - Reading files and commands, hints and all that's printed are tested by example and with generated
@@ -166,13 +190,14 @@ square's height. Those are only tested.
   screen and compared with the slow model. That covers the words that a line uses, the order of its
   robbers, and the order of the lines under the table, none of which is proved.
 - That `survey` and `hint` are exact is tested, and isn't proved. On hundreds of tiny mountains,
-  surveys are compared with judging every layout by the slow model, and on 80, hints with trying every
-  sequence of changes. On the game's seven, the wins that are found are compared with a second search.
+  surveys are compared with judging every layout by the slow model, and on 240, hints with trying every
+  sequence of changes. Half of each are given pipes. On the game's seven, the wins that are found are
+  compared with a second search.
 - That the hints win within 2N is tested on all seven mountains, and on tiny ones with every facing
   and only just enough work allowed for the first hint.
-- Scripts play mountains of 250,000 squares, and a lane of 400 nets, against a time limit. Another
-  asks for surveys and hints where they're slowest. Its limit is 20 seconds, and the five were
-  measured by hand.
+- Scripts play mountains of 250,000 squares, one with nearly as many pipes, and a lane of 400 nets,
+  against a time limit. Another asks for surveys and hints where they're slowest. Its limit is 20
+  seconds, and the five were measured by hand.
 - A mountain's answer is checked to win each time that its file is read, and the tests win all seven
   by following the hints toward it.
 - A test finds every winning layout of mountains 1, 4 and 7. None of mountain 1's has a robbery, all
