@@ -147,22 +147,20 @@ These hold on a map of any size, for every wind and layout.
   stops at the first cistern or pipe, or where it can't go down. No cistern is filled from ground
   below it. For pipes, that rests on a check of their heights each time that a mountain is read.
 - Water that meets a pipe goes to that pipe's cistern and no other, and is counted there once.
-- Once a file's lines have been read, its pipes are laid on just the squares that they give, each to
-  the cistern that's named, or else the file is refused. Which pipes are refused is only tested.
-- The table that the water map is drawn from gives each square the cistern that its water reaches.
+- If a file's pipes are accepted, checking them has lost none and added none, and each goes to the
+  cistern that it names. Which pipes are refused is only tested.
+- For the water map, each square is given the cistern that its water reaches.
 - Each cistern holds exactly the catches of the nets that drain to it, and the rest soaks away.
 - A layout is judged to win exactly when those catches give every cistern its share in every wind.
   One with no nets never wins.
-- In the list that `wind N` prints, a robbery by one net names a robber that's upwind of the victim,
-  and just the drops that the victim would gain if the robber were taken down. Whenever one net
-  changes another's catch, that's listed as a robbery, once. So no net helps another, or changes
-  anything upwind or in another lane.
-- A net that catches less than it would alone is always in that list, which the stars come from too.
-  If no one net is to blame, it's listed once, for all that it has lost, as robbed by the nets in
-  front of it. Those are just the ones upwind that are in the mist and not edge-on, and there's
-  always at least one.
-- The list that's printed under the table has one loss for each of those robbed nets, and none for
-  any other. That loss plus the net's catch is what it would catch alone.
+- No net helps another, or changes anything upwind or in another lane.
+- For `wind N`, a net is blamed, once, whenever taking it down would give another net more, and for
+  just the drops that the other would gain.
+- A net counts as robbed, and so gets a star, just when it catches less than it would alone. If no
+  one net is to blame, the nets in front of it are blamed together, once, for all that it has lost.
+  Those are the ones upwind that are in the mist and not edge-on, and there's always at least one.
+- Under the table, each robbed net has one loss, and no other net has any. That loss plus the net's
+  catch is what it would catch alone.
 - A net is judged to be starved just when its cistern goes short and one of the robbers doesn't
   drain to it. If it goes short and they all do, they're judged to share it.
 - There are never more nets than were given, and none is off the map or on a cistern.
@@ -171,14 +169,17 @@ These hold on a map of any size, for every wind and layout.
   a moved net keeps its facing unless it's given another. No other net changes, and nor does the
   mountain. A change that's refused leaves the layout as it was.
 - `survey` and `hint` change nothing: not your nets, your undo or which mountains are won.
-- Given your layout and one to aim for, the step that's chosen only disturbs a net that's out of
-  place, only goes to a free square where that layout has a net, and only hangs a net if that layout
-  has more than yours. Finding the layout to aim for, and counting the changes, are only tested.
+- When a hint counts the changes, its step leads toward the layout that it aims for. It only disturbs
+  a net that's out of place, only moves or hangs one on a free square where that layout has a net, and
+  only hangs one if that layout has more nets than yours. Finding that layout and counting the changes
+  are only tested. So are the hints toward a file's answer, on a mountain that's too big.
 
-The proofs start from a mountain that has been read and a command that has been understood, and stop
-at the numbers, before they're printed. They're about calls that return, so they don't rule out a
-crash. They also share the compass's table of steps with the code, and the function that looks up a
-square's height. Those are only tested.
+The proofs don't rule out a crash. They also leave out these parts, which are only tested:
+- reading a file, and putting the mountain together from it, pipes included
+- reading a command, passing it on to the rules for nets, keeping the new layout, and undo
+- turning the answers into the maps, words and names of squares that you see
+- which way each compass point leads, and looking up a square's height, both of which the proofs take
+  from the code
 
 ## What's only tested or checked
 - Each cistern's yield, each robbery and the verdict are compared with a slow model on 4,000 random
