@@ -1,5 +1,38 @@
 # Reviews
 
+## 2027-01-06, a second look (c3b8805)
+No new bug. The code hasn't changed since the review below, and its bug is still there: slope.txt
+gets the same two hints. Its three questions for the owner are still open too.
+
+### For the owner to decide
+No rule forbids this, but it could puzzle a new player.
+- A command that lacks its space is taken for a square, and gets advice that leads nowhere. `wind1` is
+  answered with "Write it like this: wind1 nw", and typing that gets "wind1 is off the map."
+  `mountain3` gets the same advice. Neither reply mentions `wind 1`, `mountain 3` or `help`.
+
+### What I tried
+- Whether hints are exact beyond tiny mountains, against a separate search that tries every layout
+  within three changes. I used 1,552 layouts on the game's seven, and 2,144 on 536 random mountains of
+  36 to 72 squares, with five to eight nets and up to five pipes. Every count and step agreed. For the
+  214 layouts that were farther from a win, I only checked that the count was above three.
+- That a mountain with no pipes plays as before, against a build from before pipes (eb65260). 150
+  sittings of 200 random commands printed the same bytes. A 500 by 500 slope took the same time.
+- The five seconds, on other shapes: up to 50,000 winds, a million squares in one row or one column,
+  1,000 nets already up with many wins tied, and 20,000 nets shared by 26 cisterns. No survey or hint
+  took over 1.5 s.
+- 58 mountains of 36 squares and four winds, with all four nets up. The slowest hint took 3.05 s, which
+  is more than the review below saw, and leaves less to spare on a slower machine. That was a 6 by 6
+  slope like slope.txt, with Well needing 1, `1000 heights 0 to 8` from N, E, NE and NW, and the nets
+  f6 N, f5 N, e6 N and e5 W.
+- Mountain 4 from 1,500 random starts. The hints always led to one of the survey's two wins, and in
+  both, the robber in wind 1 is the victim in wind 2, as its story says.
+- Playing at a terminal and through two pipes: a line that comes in pieces, an arrow key and Ctrl-D.
+  Also closed input, a full output, and as the file a folder, a pipe, `-` and a name that isn't UTF-8.
+- Maps with no open ground, the largest share and number of nets in a survey, wide and accented
+  initials, near misses of commands and of a file's lines, and 500,000 changes that were all undone.
+
+I didn't go through README.md's "What's proved" again, as the issue said to skip that.
+
 ## 2027-01-06, after pipes (8224325)
 One small bug. I saw no wrong yield, blame, verdict, survey or count of changes, and no crash.
 
