@@ -41,6 +41,16 @@ fn work_out(board: Board, allowed: Effort) -> Hint {
   :toward_nearest(route.changes, step)
 }
 
+// Of the nets that are on none of the answer's squares, this is the northernmost, and then the
+// westernmost.
+spec fn is_first_stray(board: Board, net: Square) -> Bool {
+  board.nets.has(net) and not board.puzzle.answer.has(net) and every other, _ in board.nets {
+    board.puzzle.answer.has(other)
+      or net.row < other.row
+      or (net.row == other.row and net.column <= other.column)
+  }
+}
+
 fn from_answer(board: Board) -> Hint {
   answer = board.puzzle.answer
   if answer.is_empty() { return :no_answer }
@@ -55,6 +65,18 @@ fn from_answer(board: Board) -> Hint {
   }
 
   :toward_answer(:take_down(stray else panic("an answer is checked to win as its file is read")))
+}
+
+pub proof fn only_the_first_stray_goes(board: Board) {
+  claim if from_answer(board) is :toward_answer(:carry(net, _) | :take_down(net)) {
+    is_first_stray(board, net)
+  }
+}
+
+// Two layouts are equal if they have the same nets, in whatever order those were hung.
+pub proof fn order_of_hanging_is_ignored(board: Board, other: Board) {
+  require identical(board.puzzle, other.puzzle), board.nets == other.nets
+  claim from_answer(board) == from_answer(other)
 }
 
 pub fn Hint.message(self, puzzle: Puzzle) -> Text {

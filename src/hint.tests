@@ -207,6 +207,47 @@ test "with only just enough effort for the first hint, the rest still lead to a 
   expect varying > 20
 }
 
+// Gives the mountain one of its wins as an answer, in any order, if it has one.
+fn with_random_answer(puzzle: Puzzle, edit rng: random.Rng) -> Puzzle {
+  var layouts = all_layouts.of(puzzle)
+  rng.shuffle(edit layouts)
+  win = layouts.first_where(nets => wins(puzzle, nets)) else return puzzle
+  Puzzle { ..puzzle, answer: shuffled(win, edit rng) }
+}
+
+fn shuffled(nets: Nets, edit rng: random.Rng) -> Nets {
+  var squares = nets.keys()
+  rng.shuffle(edit squares)
+  Map.of(squares, square => (square, nets[square]))
+}
+
+// From too little for any search of a tiny mountain, to enough for most.
+fn random_effort(edit rng: random.Rng) -> Effort { Effort { left: 1 << rng.between(8, 16) } }
+
+test "a layout gets one hint, in whatever order it was hung and however the hint is found" {
+  var rng = random.new(7), hints = List<Hint>()
+  for _ in 0..60 {
+    puzzle = with_random_answer(tiny_mountain(edit rng), edit rng)
+    var layouts = all_layouts.of(puzzle)
+    rng.shuffle(edit layouts)
+
+    // A net is only taken down for the answer's sake once all of the answer is up.
+    with_answer =
+      layouts.filter(nets => puzzle.answer.all((net, facing) => nets.get(net) == facing))
+    for nets in layouts.first_items(30) + with_answer.first_items(30) {
+      allowed = random_effort(edit rng)
+      hint = with_effort(board_with(puzzle, nets), allowed)
+      expect with_effort(board_with(puzzle, shuffled(nets, edit rng)), allowed) == hint
+      hints.push(hint)
+    }
+  }
+
+  expect hints.any(hint => hint is :toward_answer(:carry(_, _)))
+  expect hints.any(hint => hint is :toward_answer(:take_down(_)))
+  expect hints.any(hint => hint is :toward_nearest(_, :carry(_, _)))
+  expect hints.any(hint => hint is :toward_nearest(_, :take_down(_)))
+}
+
 test "a spare net that spoils the answer is pointed out" {
   answer = nets_at([("b1", :nw), ("c2", :nw)])
   var board = Board.new(Puzzle { ..hillside(), net_count: 3, answer })
