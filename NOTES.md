@@ -27,7 +27,7 @@
     face the nets that I move or hang. So `hint` never gives up partway.
 12. Neither `survey` nor `hint` changes my nets, my undo, or which mountains are won.
 13. Both take at most five seconds longer than `look`, and the same mountain and layout always get the
-    same reply, on any machine.
+    same reply, on any machine, and however I came to that layout.
 14. Neither gives up on a mountain with at most 36 squares, four nets and four winds. Nor do they on
     the game's seven, whatever my layout, and there they take under a second.
 15. Every drop that enters a pipe is counted once, for that pipe's cistern and no other.

@@ -92,6 +92,9 @@ file's answer, with no count of changes, or says that there's no answer to take 
   four winds.
 - Elsewhere they stop after a fixed amount of work, a second or two's worth. It's counted and not
   timed, so the same mountain and layout get the same reply on any machine.
+- A step toward the answer takes the answer's squares in the file's order. If it moves or takes down a
+  net, that's the first of yours that's on none of those squares, by rows from north to south, and
+  then from west to east.
 - One may answer where the other gives up. Where there are very many ways to win, `hint` may only
   start counting once you're within a few changes of one. Once it has given a count, it doesn't give
   up while you follow it.
@@ -172,7 +175,10 @@ These hold on a map of any size, for every wind and layout.
 - When a hint counts the changes, its step leads toward the layout that it aims for. It only disturbs
   a net that's out of place, only moves or hangs one on a free square where that layout has a net, and
   only hangs one if that layout has more nets than yours. Finding that layout and counting the changes
-  are only tested. So are the hints toward a file's answer, on a mountain that's too big.
+  are only tested.
+- A hint toward a file's answer is the same in whatever order your nets were hung. It only moves or
+  takes down the first net, by rows, that's on none of the answer's squares. That these hints lead to
+  a win is only tested.
 
 The proofs don't rule out a crash. They also leave out these parts, which are only tested:
 - reading a file, and putting the mountain together from it, pipes included
@@ -196,6 +202,8 @@ The proofs don't rule out a crash. They also leave out these parts, which are on
   compared with a second search.
 - That the hints win within 2N is tested on all seven mountains, and on tiny ones with every facing
   and only just enough work allowed for the first hint.
+- That the order of hanging changes neither a counted hint, nor whether `hint` gives up, is tested on
+  60 tiny mountains, with varying amounts of work allowed.
 - Scripts play mountains of 250,000 squares, one with nearly as many pipes, and a lane of 400 nets,
   against a time limit. Another asks for surveys and hints where they're slowest. Its limit is 20
   seconds, and the five were measured by hand.

@@ -51,11 +51,20 @@ spec fn is_first_stray(board: Board, net: Square) -> Bool {
   }
 }
 
+fn first_stray(board: Board) -> Square? {
+  claim match result {
+    some(net) => is_first_stray(board, net)
+    none => every net, _ in board.nets { board.puzzle.answer.has(net) }
+  }
+
+  board.nets.keys().filter(net => not board.puzzle.answer.has(net)).min_by(net => net.row_order())
+}
+
 fn from_answer(board: Board) -> Hint {
   answer = board.puzzle.answer
   if answer.is_empty() { return :no_answer }
 
-  stray = board.nets.keys().first_where(square => not answer.has(square))
+  stray = first_stray(board)
   for square, facing in answer {
     hung = board.nets.get(square) else return :toward_answer(
       if stray is some(from) { :carry(from, square) } else { :hang(square) }
@@ -77,6 +86,8 @@ pub proof fn only_the_first_stray_goes(board: Board) {
 pub proof fn order_of_hanging_is_ignored(board: Board, other: Board) {
   require identical(board.puzzle, other.puzzle), board.nets == other.nets
   claim from_answer(board) == from_answer(other)
+
+  prove first_stray(board) == first_stray(other)
 }
 
 pub fn Hint.message(self, puzzle: Puzzle) -> Text {

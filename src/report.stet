@@ -12,7 +12,7 @@ pub fn summary(board: Board, verdict: Verdict) -> List<Text> {
   var lines = yield_table(board, outlets, verdict.harvests) + [""]
   for at, harvest in verdict.harvests {
     wind = board.puzzle.winds[at]
-    for loss in harvest.gust.losses.sorted_by(loss => table_order(loss.victim)) {
+    for loss in harvest.gust.losses.sorted_by(loss => loss.victim.row_order()) {
       lines.push("* In wind {at + 1}, {accusation(board, outlets, wind, harvest, loss)}")
     }
   }
@@ -70,7 +70,7 @@ fn yield_table(board: Board, outlets: Outlets, harvests: [Harvest]) -> List<Text
     row("Caught", harvests.map(harvest => "{harvest.gust.caught()} ")),
   ]
 
-  for square in board.nets.keys().sorted_by(table_order) {
+  for square in board.nets.keys().sorted_by(net => net.row_order()) {
     place = destination(puzzle, outlets[square])
     label = "  {square.name()} facing {board.nets[square].label}, to {place}"
     rows.push(row(label, harvests.map(harvest => catch_cell(harvest, square))))
@@ -95,8 +95,6 @@ fn yield_table(board: Board, outlets: Outlets, harvests: [Harvest]) -> List<Text
     List.filled_by(winds.size + 1, at => if at == 0 { unicode.Align.left } else { :right })
   unicode.format_table(rows, alignments).lines().map(line => copy line.trim_end())
 }
-
-fn table_order(net: Square) -> (Int, Int) { (net.row, net.column) }
 
 fn row(take label: Text, cells: List<Text>) -> List<Text> { [label] + cells }
 

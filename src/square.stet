@@ -20,6 +20,9 @@ pub spec fn Square.is_after(self, other: Square, direction: Direction) -> Bool {
   @column == other.column + direction.column_step and @row == other.row + direction.row_step
 }
 
+// Sorts squares by rows from north to south, and then from west to east.
+pub fn Square.row_order(self) -> (Int, Int) { (@row, @column) }
+
 pub fn column_name(column: Int) -> Text {
   require column >= 0
 
