@@ -183,6 +183,47 @@ test "blame is in the table's order, and nets that fill no cistern share none" w
   })
 }
 
+test "a net that would catch nothing alone isn't blamed" with scenarios {
+  file = """
+    0 9 8 7 0
+    cistern Well a1 needs 1
+    cistern Goats e1 needs 2
+    wind W 2 heights 7 to 9
+    nets 3
+    """
+  blame = "c1 robs d1 of 1 drop, but both fill Goats, which is 1 short."
+  with_game(() => {
+    expect last_blame(file, "b1 nw\nc1 w\nd1 w\n") == ["* In wind 1, {blame}"]
+    expect last_blame(file, "b1 nw\nc1 w\nd1 w\nwind 1\n") == ["* {blame}"]
+  })
+}
+
+// Alone, b1 would catch a drop in wind 2 and none in wind 1, and d1 would catch one in both.
+test "a net is blamed in each wind where it could catch, even if it's robbed of it all"
+    with scenarios {
+  file = """
+    0 9 8 7 6 0
+    cistern Well a1 needs 1
+    cistern Goats f1 needs 2
+    wind W 2 heights 6 to 9
+    wind W 3 heights 6 to 9
+    nets 4
+    """
+  with_game(() => {
+    expect last_blame(file, "b1 nw\nc1 w\nd1 w\ne1 w\n") == [
+      "* In wind 1, c1 robs d1 of 1 drop, but both fill Goats, which is 1 short.",
+      "* In wind 1, c1 and d1 together rob e1 of 1 drop, but all fill Goats, which is 1 short.",
+      "* In wind 2, b1 and c1 together starve d1 of 1 drop, and Goats is 1 short.",
+      "* In wind 2, b1, c1 and d1 together starve e1 of 1 drop, and Goats is 1 short.",
+    ]
+
+    expect last_blame(file, "b1 nw\nc1 w\nd1 w\ne1 w\nwind 1\n") == [
+      "* c1 robs d1 of 1 drop, but both fill Goats, which is 1 short.",
+      "* c1 and d1 together rob e1 of 1 drop, but all fill Goats, which is 1 short.",
+    ]
+  })
+}
+
 // What was said to each survey and each hint of a sitting.
 fn advice(played: CommandResult) -> List<Text> {
   expect played.exit_code == 0 and played.stderr == ""
