@@ -213,6 +213,34 @@ fn drops_lost_by(net: Square, line: Str) -> Int? {
   rest.cut(' ').0.to_int()
 }
 
+test "each line of blame names a robber, and only nets that would catch something alone" {
+  var rng = random.new(2), robbed_robbers = 0
+  for _ in 0..2000 {
+    (drawn, nets) = random_mountain(edit rng, is_thin: true, has_pipes: false)
+
+    // With 2 drops, a net catches one head-on, and none at a slant.
+    given = Wind { ..drawn.winds[0], drops: rng.between(1, 4) }
+    var board = Board.new(Puzzle { ..drawn, winds: [given] })
+    for square, facing in nets { board.hang(square, facing) }
+    verdict = judge(board.puzzle, nets)
+    model = Model.new(board.puzzle, nets)
+    wind = ModelWind.new(given)
+    for line in blame_in(summary(board, verdict) + wind_detail(board, given, verdict.harvests[0])) {
+      robbers = robbers_in(line)
+      expect robbers.size > 0 and robbers.all(net => model.caught_alone(wind, net) > 0)
+      robbed_robbers += robbers.count(net => model.caught(wind, net) == 0)
+    }
+  }
+
+  expect robbed_robbers > 0
+}
+
+// All the squares that a line of blame names, but for the last, which is its victim.
+fn robbers_in(line: Str) -> List<Point> {
+  named = line.words().filter_map(word => Square.parse(word.trim_suffix(",")))
+  named[..named.size - 1].map(point_of)
+}
+
 test "the printed yields, shortfalls and blame match a slow model" (seed: u32) {
   has_pipes = each(false, true)
   var rng = random.new(seed)

@@ -80,7 +80,7 @@ pub fn Model.caught_alone(self, wind: ModelWind, net: Point) -> Int {
 fn Model.in_front(self, wind: ModelWind, point: Point) -> List<Point> {
   upwind = (point.0 + wind.from.0, point.1 + wind.from.1)
   if @height(upwind) is none { return [] }
-  can_catch = @nets.has(upwind) and @caught_alone(ModelWind { ..wind, drops: 100 }, upwind) > 0
+  can_catch = @nets.has(upwind) and @caught_alone(wind, upwind) > 0
   if can_catch { @in_front(wind, upwind) + [upwind] } else { @in_front(wind, upwind) }
 }
 

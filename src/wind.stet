@@ -240,7 +240,7 @@ fn Wind.joint_robberies(
 pub fn Wind.nets_in_front(self, terrain: Terrain, nets: Nets, square: Square) -> List<Square> {
   require terrain.has(square)
   claim every other: Square {
-    result.has(other) == (@is_upwind(other, square) and @percent_at(terrain, nets, other) > 0)
+    result.has(other) == (@is_upwind(other, square) and @can_catch(terrain, nets, other))
   }
 
   upwind = terrain.line(square, @from)[1..]

@@ -62,6 +62,11 @@ pub spec fn Wind.is_upwind(self, square: Square, other: Square) -> Bool {
     and square.row == other.row + steps * @from.row_step
 }
 
+// Whether a net stands here that would catch at least one drop alone.
+pub spec fn Wind.can_catch(self, terrain: Terrain, nets: Nets, square: Square) -> Bool {
+  @drops * @percent_at(terrain, nets, square) >= 100
+}
+
 // How much more would be caught at `victim` if no net stood in front of it.
 pub spec fn Wind.loss(self, terrain: Terrain, nets: Nets, victim: Square) -> Int {
   @drops * @percent_at(terrain, nets, victim) / 100 - @caught_at(terrain, nets, victim)

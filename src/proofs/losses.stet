@@ -9,6 +9,7 @@ pub proof fn loss_adds_up(wind: Wind, terrain: Terrain, nets: Nets, alone: Nets,
 
   claim wind.loss(terrain, nets, net) + wind.caught_at(terrain, nets, net)
     == wind.caught_at(terrain, alone, net)
+  claim wind.can_catch(terrain, nets, net) == (wind.caught_at(terrain, alone, net) > 0)
 
   full_mist_without_nets_in_front(wind, terrain, alone, net)
 }
@@ -17,16 +18,37 @@ pub proof fn loss_adds_up(wind: Wind, terrain: Terrain, nets: Nets, alone: Nets,
 pub proof fn loss_has_a_robber(wind: Wind, terrain: Terrain, nets: Nets, net: Square) {
   require wind.loss(terrain, nets, net) > 0
   claim any other: Square {
-    wind.is_upwind(other, net) and wind.percent_at(terrain, nets, other) > 0
+    wind.is_upwind(other, net) and wind.can_catch(terrain, nets, other)
   }
 
   full_mist_without_nets_in_front(wind, terrain, nets, net)
 }
 
+// `nets_in_front` leaves out a net that would catch nothing alone. Nor is one blamed by itself.
+pub proof fn lone_robber_can_catch(wind: Wind, terrain: Terrain, nets: Nets, robbery: Robbery) {
+  claim if wind.blow(terrain, nets).robberies.has(robbery) and robbery.robber is :net(robber) {
+    wind.can_catch(terrain, nets, robber)
+  }
+
+  if robbery.robber is :net(robber) and not wind.can_catch(terrain, nets, robber) {
+    same_mist_without(wind, terrain, nets, robber, robbery.victim)
+  }
+}
+
+proof fn same_mist_without(wind: Wind, terrain: Terrain, nets: Nets, idle: Square, square: Square) {
+  require not wind.can_catch(terrain, nets, idle)
+  decreases max(wind.depth(terrain, square), 0)
+  claim wind.reaching(terrain, taken_down(nets, idle), square) == wind.reaching(terrain, nets, square)
+
+  if terrain.has(square) and not wind.enters_at(terrain, square) {
+    same_mist_without(wind, terrain, nets, idle, square.step(wind.from))
+  }
+}
+
 proof fn full_mist_without_nets_in_front(wind: Wind, terrain: Terrain, nets: Nets, square: Square) {
   decreases max(wind.depth(terrain, square), 0)
   claim wind.reaching(terrain, nets, square) == wind.drops or any other: Square {
-    wind.is_upwind(other, square) and wind.percent_at(terrain, nets, other) > 0
+    wind.is_upwind(other, square) and wind.can_catch(terrain, nets, other)
   }
 
   if terrain.has(square) and not wind.enters_at(terrain, square) {
