@@ -32,6 +32,8 @@
     the game's seven, whatever my layout, and there they take under a second.
 15. Every drop that enters a pipe is counted once, for that pipe's cistern and no other.
 16. A mountain with no pipes plays just as it would if the game had none, and as fast.
+17. A net that would catch nothing alone in a wind is never named as a robber in that wind, and every
+    robbed net has a robber named.
 
 ## Other rules that a player would notice
 - A net's shadow is one square wide, and never refills.
@@ -39,9 +41,8 @@
 - A catch that meets no cistern or pipe soaks away. It still counts as caught, and still robs those
   behind.
 - A ridge shelters nothing. Mist that misses a square goes on undiminished.
-- Under the table, a line of blame names all the nets in front of its victim, farthest upwind first,
-  even one that catches nothing. Those are the nets upwind in its lane that are in the mist and not
-  edge-on. The lines are ordered by wind, and then as their victims are in the table.
+- Under the table, a line of blame names all the nets in front of its victim, farthest upwind first.
+  The lines are ordered by wind, and then as their victims are in the table.
 - Rounding can leave a robbed net with nothing to gain from any one net's going. Then `wind N` too
   blames all the nets in front of it together, for all that it has lost.
 - A robbery is called "starves" when the victim's cistern goes short in that wind, and a robber that

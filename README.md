@@ -48,7 +48,8 @@ commands.
 
 ## Who is to blame
 A star marks each catch that's less than the net would catch alone. Under the table, each star has one
-line, with the net's whole loss. It names all the nets in front that are in the mist and not edge-on:
+line, with the net's whole loss. It names all the nets in front: those upwind in its lane that would
+catch at least one drop alone in that wind, even one that's robbed of it all.
 
     * In wind 1, b1 and c1 together starve d1 of 51 drops, and Goats is 7 short.
 
@@ -161,7 +162,8 @@ These hold on a map of any size, for every wind and layout.
   just the drops that the other would gain.
 - A net counts as robbed, and so gets a star, just when it catches less than it would alone. If no
   one net is to blame, the nets in front of it are blamed together, once, for all that it has lost.
-  Those are the ones upwind that are in the mist and not edge-on, and there's always at least one.
+  Those are the ones upwind that would catch a drop alone, and there's always at least one.
+- A net that would catch nothing alone in a wind is never blamed in it, by itself or with others.
 - Under the table, each robbed net has one loss, and no other net has any. That loss plus the net's
   catch is what it would catch alone.
 - A net is judged to be starved just when its cistern goes short and one of the robbers doesn't

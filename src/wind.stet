@@ -65,6 +65,10 @@ fn Wind.grip(self, terrain: Terrain, nets: Nets, square: Square) -> Percent {
   if @wets(terrain.height(square)) { @angle(facing).grip } else { 0 }
 }
 
+fn Wind.caught_alone(self, terrain: Terrain, nets: Nets, square: Square) -> Drops {
+  @drops * @grip(terrain, nets, square) / 100
+}
+
 spec fn Wind.is_lane(self, terrain: Terrain, squares: [Square]) -> Bool {
   terrain.is_line(squares, @from.opposite()) and @enters_at(terrain, squares[0])
 }
@@ -197,7 +201,7 @@ fn Wind.losses(self, terrain: Terrain, nets: Nets, crossings: [Crossing]) -> Lis
     }
 
     victim = crossing.square
-    lost = @drops * @grip(terrain, nets, victim) / 100 - crossing.caught
+    lost = @caught_alone(terrain, nets, victim) - crossing.caught
     if lost > 0 {
       losses.push(Robbery { robber: :all_in_front, victim, drops: lost })
     }
@@ -236,7 +240,8 @@ fn Wind.joint_robberies(
   losses.filter(loss => not victims.has(loss.victim))
 }
 
-// The nets that can take drops on their way to this square, in the order that the mist meets them.
+// The nets upwind of this square that would catch something alone, in the order that the mist meets
+// them.
 pub fn Wind.nets_in_front(self, terrain: Terrain, nets: Nets, square: Square) -> List<Square> {
   require terrain.has(square)
   claim every other: Square {
@@ -250,7 +255,7 @@ pub fn Wind.nets_in_front(self, terrain: Terrain, nets: Nets, square: Square) ->
     line_is_upwind(self, terrain, terrain.line(square, @from), other)
   }
 
-  upwind.filter(other => @grip(terrain, nets, other) > 0).reversed()
+  upwind.filter(other => @caught_alone(terrain, nets, other) > 0).reversed()
 }
 
 fn crossings_of(squares: [Square], passages: [lane.Passage]) -> List<Crossing> {

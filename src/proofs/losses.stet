@@ -26,8 +26,10 @@ pub proof fn loss_has_a_robber(wind: Wind, terrain: Terrain, nets: Nets, net: Sq
 
 // `nets_in_front` leaves out a net that would catch nothing alone. Nor is one blamed by itself.
 pub proof fn lone_robber_can_catch(wind: Wind, terrain: Terrain, nets: Nets, robbery: Robbery) {
-  claim if wind.blow(terrain, nets).robberies.has(robbery) and robbery.robber is :net(robber) {
-    wind.can_catch(terrain, nets, robber)
+  claim if wind.blow(terrain, nets) returns gust {
+    if gust.robberies.has(robbery) and robbery.robber is :net(robber) {
+      wind.can_catch(terrain, nets, robber)
+    }
   }
 
   if robbery.robber is :net(robber) and not wind.can_catch(terrain, nets, robber) {
@@ -38,7 +40,8 @@ pub proof fn lone_robber_can_catch(wind: Wind, terrain: Terrain, nets: Nets, rob
 proof fn same_mist_without(wind: Wind, terrain: Terrain, nets: Nets, idle: Square, square: Square) {
   require not wind.can_catch(terrain, nets, idle)
   decreases max(wind.depth(terrain, square), 0)
-  claim wind.reaching(terrain, taken_down(nets, idle), square) == wind.reaching(terrain, nets, square)
+  claim wind.reaching(terrain, taken_down(nets, idle), square)
+    == wind.reaching(terrain, nets, square)
 
   if terrain.has(square) and not wind.enters_at(terrain, square) {
     same_mist_without(wind, terrain, nets, idle, square.step(wind.from))
