@@ -30,3 +30,11 @@ printf 'b3 n\nc2 n\nhint\nmove c2 d2\nmove d2 c2\nhint\nb2 n\nhint\n' | expect_h
 } > mountain
 { seq -f 'j%g w' 8; seq -f 'b%g w' 8 -1 1; echo hint; } | expect_hints \
   'Try taking down the net at b1.'
+
+# With no answer, a hint says why it gave up, and that asking later may help, as it does.
+slope > mountain
+{ echo hint; seq -f 'h%g w' 3; echo hint; seq -f 'h%g w' 4 7; echo hint; } | expect_hints \
+  'This mountain is too big to work out a hint from this layout, and it came with no answer.' \
+  'Hints may start once you get nearer to a win.' \
+  "You're 5 changes from a win. Try a net at a4." \
+  "You're 1 change from a win. Try a net at a8."
