@@ -248,6 +248,29 @@ test "a layout gets one hint, in whatever order it was hung and however the hint
   expect hints.any(hint => hint is :toward_nearest(_, :take_down(_)))
 }
 
+test "a hint that's short of effort either gives a step, or says why not and to ask again" {
+  var rng = random.new(8), given_up = 0
+  for _ in 0..60 {
+    drawn = tiny_mountain(edit rng)
+    puzzle = if rng.below(2) == 0 { drawn } else { with_random_answer(drawn, edit rng) }
+    layouts = all_layouts.of(puzzle)
+    for _ in 0..10 {
+      board = board_with(puzzle, layouts[rng.below(layouts.size)])
+      hint = with_effort(board, random_effort(edit rng))
+      if hint == next(board) { continue }
+      reply = hint.message(puzzle)
+      if puzzle.answer.is_empty() {
+        expect ["too big", "no answer", "Hints may start"].all(part => reply.contains(part))
+        given_up += 1
+      } else {
+        expect reply.starts_with("Try ")
+      }
+    }
+  }
+
+  expect given_up > 50
+}
+
 test "a spare net that spoils the answer is pointed out" {
   answer = nets_at([("b1", :nw), ("c2", :nw)])
   var board = Board.new(Puzzle { ..hillside(), net_count: 3, answer })
