@@ -87,7 +87,10 @@ away, a win takes at most 2N hints. If nothing wins, it gives the survey's first
 ### When they give up
 Neither command takes more than five seconds longer than `look`, so on a big mountain they may give
 up. Then `survey` says "This mountain is too big to survey.", and `hint` gives a step toward the
-file's answer, with no count of changes, or says that there's no answer to take hints from.
+file's answer, with no count of changes. If the file has no answer, it says:
+
+    This mountain is too big to work out a hint from this layout, and it came with no answer.
+    Hints may start once you get nearer to a win.
 
 - They never give up on the game's seven mountains, or on one with at most 36 squares, four nets and
   four winds.

@@ -76,7 +76,7 @@ fn Game.obey(edit self, order: Command) -> List<Text> {
     :undo => @undo()
     :look => @scene()
     :wind(number) => wind_scene(@board(), number)
-    :hint => [hint.next(@board()).message(@board().puzzle)]
+    :hint => hint.next(@board()).lines(@board().puzzle)
     :survey => survey.of(@board().puzzle).lines(@board().puzzle)
     :mountains => @mountain_list()
     :mountain(number) => @go_to(number)

@@ -90,14 +90,18 @@ pub proof fn order_of_hanging_is_ignored(board: Board, other: Board) {
   prove first_stray(board) == first_stray(other)
 }
 
-pub fn Hint.message(self, puzzle: Puzzle) -> Text {
+pub fn Hint.lines(self, puzzle: Puzzle) -> List<Text> {
   match self {
-    :already_won => "This layout already wins."
-    :unwinnable => survey.cannot_be_won(puzzle)
-    :toward_nearest(changes, step) =>
-      "You're {changes.with_noun("change")} from a win. {step.message()}"
-    :toward_answer(step) => step.message()
-    :no_answer => "This mountain came with no answer to take hints from."
+    :already_won => ["This layout already wins."]
+    :unwinnable => [survey.cannot_be_won(puzzle)]
+    :toward_nearest(changes, step) => [
+      "You're {changes.with_noun("change")} from a win. {step.message()}",
+    ]
+    :toward_answer(step) => [step.message()]
+    :no_answer => [
+      "This mountain is too big to work out a hint from this layout, and it came with no answer.",
+      "Hints may start once you get nearer to a win.",
+    ]
   }
 }
 

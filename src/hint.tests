@@ -258,7 +258,7 @@ test "a hint that's short of effort either gives a step, or says why not and to 
       board = board_with(puzzle, layouts[rng.below(layouts.size)])
       hint = with_effort(board, random_effort(edit rng))
       if hint == next(board) { continue }
-      reply = hint.message(puzzle)
+      reply = hint.lines(puzzle).join("\n")
       if puzzle.answer.is_empty() {
         expect ["too big", "no answer", "Hints may start"].all(part => reply.contains(part))
         given_up += 1
@@ -288,7 +288,10 @@ test "a puzzle with no answer has no hints if it's too big" {
 test "each hint is put into words" {
   expect words(:already_won) == "This layout already wins."
   expect words(:unwinnable) == "This mountain can't be won with 2 nets."
-  expect words(:no_answer) == "This mountain came with no answer to take hints from."
+  expect words(:no_answer) == """
+    This mountain is too big to work out a hint from this layout, and it came with no answer.
+    Hints may start once you get nearer to a win.
+    """
   expect words(:toward_answer(:hang(at("b1")))) == "Try a net at b1."
   expect words(:toward_answer(:carry(at("a2"), at("b1")))) == "Try moving the net at a2 to b1."
   expect words(:toward_answer(:turn(at("b1"), :ne))) == "Try turning the net at b1 to face NE."
@@ -297,4 +300,4 @@ test "each hint is put into words" {
     == "You're 1 change from a win. Try a net at b1."
 }
 
-fn words(hint: Hint) -> Text { hint.message(hillside()) }
+fn words(hint: Hint) -> Text { hint.lines(hillside()).join("\n") }

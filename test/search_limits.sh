@@ -20,7 +20,8 @@ expect() {
 
 too_big() {
   expect survey 'This mountain is too big to survey.'
-  expect hint 'This mountain came with no answer to take hints from.'
+  expect hint \
+    'This mountain is too big to work out a hint from this layout, and it came with no answer.'
 }
 
 # The largest that's never given up on. First nearly every layout wins, and then many nearly do.
