@@ -439,3 +439,39 @@ test "a file with a pipe that can't be used is refused" with scenarios {
       == CommandResult { exit_code: 2, stderr: "nets: {complaint}\n" }
   })
 }
+
+// The last few replies of a sitting on the game's own mountains.
+fn last_replies(count: Size, input: Str) -> List<Text> {
+  played = run_command("", input: input)
+  expect played.exit_code == 0 and played.stderr == ""
+  played.stdout.trim_end().split_text("\n\n").last_items(count).map(reply => copy reply)
+}
+
+test "a command that lacks its space isn't taken for a square" with scenarios {
+  with_game(() => {
+    expect last_replies(8, "wind1\nMountain5\nWIND12\nwind0\nwind\nremoveB2\nfoo\nundo\n") == [
+      "Write it like this: wind 1",
+      "Write it like this: mountain 5",
+      "Write it like this: wind 12",
+      "Write it like this: wind 0",
+      "Write it like this: wind 1",
+      "removeb2 isn't a command or a square on this map. Type help to list the commands.",
+      "That isn't a command. Type help to list them.",
+      "There's nothing to undo.",
+    ]
+  })
+}
+
+test "a square is only told to add a facing if it's on the current map" with scenarios {
+  with_game(() => {
+    input = "e4\ne5\nG2\ng2 nw\n"
+    expect last_replies(4, input) == [
+      "Write it like this: e4 nw",
+      "e5 isn't a command or a square on this map. Type help to list the commands.",
+      "g2 isn't a command or a square on this map. Type help to list the commands.",
+      "g2 is off the map.",
+    ]
+
+    expect last_replies(1, "{input}mountain 5\nG2\n") == ["Write it like this: g2 nw"]
+  })
+}
