@@ -2,6 +2,7 @@ import random
 import ./compass { Direction }
 import ./mountains
 import ./samples { at, blame_in, hillside, nets_at }
+import ./terrain { Height, Terrain }
 import ./wind { Angle, Nets }
 
 fn after(lines: [Str]) -> Game {
@@ -169,6 +170,57 @@ test "whatever is typed, undo leads back to a bare mountain" (lines: List<(u8, u
 
   for _ in 0..=lines.size { _ = game.respond("undo") }
   expect game.board().nets.is_empty()
+}
+
+fn plateau(width: Size, depth: Size) -> Puzzle {
+  rows = List.filled(depth, List.filled(width, Height(5)))
+  Puzzle { ..hillside(), terrain: Terrain { width, rows } }
+}
+
+// Each has the number of the column that it would name.
+const stems: List<(Text, Int)> = [
+  ("a", 1),
+  ("c", 3),
+  ("d", 4),
+  ("z", 26),
+  ("aa", 27),
+  ("ab", 28),
+  ("wind", 410_700),
+  ("hint", 147_076),
+  ("removeb", 5_626_110_180),
+  ("mountain", 109_303_527_932),
+]
+
+test "a lone square is told to add a facing just if that wouldn't be refused as off the map" (
+  seed: u32,
+) {
+  var rng = random.new(seed)
+  sizes = List.filled_by(2, _ => ([3, 4, 26, 27][rng.below(4)], rng.between(3, 5)))
+  var game = Game.new(sizes.map(((width, depth)) => plateau(width, depth)))
+  for number, size in sizes {
+    _ = game.respond("mountain {number + 1}")
+    for (stem, column) in stems {
+      row = rng.between(1, 6)
+      digits = row.zero_pad(rng.between(1, 2))
+      word = "{stem}{digits}"
+      reply = game.respond(if rng.below(2) == 0 { word } else { " {word.upper_ascii()} " })
+      is_on_map = column <= size.0 and row <= size.1
+      expected = if is_on_map {
+        "Write it like this: {word} nw"
+      } else if stem is "wind" | "mountain" {
+        "Write it like this: {stem} {digits}"
+      } else {
+        "{word} isn't a command or a square on this map. Type help to list the commands."
+      }
+
+      if reply[0].strip_prefix("Write it like this: ") is some(advised) {
+        var follower = copy game
+        expect not follower.respond(advised)[0].ends_with("is off the map.")
+      }
+
+      expect reply == [expected]
+    }
+  }
 }
 
 // A plain model of one hillside's nets and undo, which calls nothing of the board's.
