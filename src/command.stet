@@ -1,6 +1,7 @@
 // Reads one line that the player typed.
 import ./compass { Direction }
 import ./square { Square }
+import ./terrain { Terrain }
 
 pub type Command =
   | hang(Square, Direction)
@@ -39,7 +40,8 @@ pub const help = """
   quit           leave the game
   """
 
-pub fn parse(line: Str) -> Command {
+// The map only decides what advice a slip gets. A command may name a square that's off it.
+pub fn parse(line: Str, terrain: Terrain) -> Command {
   lowered = line.lower_ascii()
   match lowered.words().list() {
     ["hang" | "turn", square, facing] => :hang(read_square(square), read_direction(facing))
@@ -64,9 +66,23 @@ pub fn parse(line: Str) -> Command {
     ["help" | "?"] => :help
     ["quit" | "exit"] => :quit
     [first, facing] if Square.parse(first) is some(square) => :hang(square, read_direction(facing))
-    [first] if Square.parse(first) is not none => fail usage("{first} nw")
+    [word] if Square.parse(word) is some(square) and terrain.has(square) => fail usage("{word} nw")
+    [word] if with_missing_space(word) is some(spaced) => fail usage(spaced)
+    [word] if Square.parse(word) is not none => fail BadCommand {
+      advice: "{word} isn't a command or a square on this map. Type help to list the commands.",
+    }
     else => fail BadCommand { advice: "That isn't a command. Type help to list them." }
   }
+}
+
+// Turns "wind1" into "wind 1", and "mountain3" into "mountain 3".
+fn with_missing_space(word: Str) -> Text? {
+  for name in ["wind", "mountain"] {
+    digits = word.strip_prefix(name) else continue
+    if digits.size > 0 and digits.bytes.all(byte => byte.is_digit()) { return "{name} {digits}" }
+  }
+
+  none
 }
 
 fn usage(example: Str) -> BadCommand { BadCommand { advice: "Write it like this: {example}" } }

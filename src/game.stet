@@ -56,7 +56,7 @@ pub fn Game.welcome(self) -> List<Text> {
 
 pub fn Game.respond(edit self, line: Str) -> List<Text> {
   if line.is_blank() { return [] }
-  @obey(command.parse(line)) catch e {
+  @obey(command.parse(line, @board().puzzle.terrain)) catch e {
     match e {
       BadCommand(bad) => [bad.advice]
       Refusal(refusal) => [refusal.message()]

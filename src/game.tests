@@ -127,7 +127,7 @@ test "every example in the help is a command" {
   var game = after([])
   examples = game.respond("help").map(line => copy line.cut_text("  ").0)
   expect examples.size == 15
-  for example in examples { expect command.parse(example) succeeds }
+  for example in examples { expect command.parse(example, hillside().terrain) succeeds }
 }
 
 test "each mountain keeps its own nets and its own undo" {
