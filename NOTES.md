@@ -1,13 +1,16 @@
 # Notes
 
 ## Open questions
-- Should a pipe ever lift water? The ticket for pipes doesn't mention heights, but SPEC.md says that
-  water never runs uphill. So a pipe whose cistern stands higher than the pipe's square is refused, as
-  one that can't be used. A level pipe is allowed. A hollow that's below every cistern can't be piped.
+- Should the fixed examples fit the map? The welcome's "b2 w", `help`, "such as c2" and replies like
+  "Write it like this: move c2 d3" name the same squares on every mountain. Those are on all of the
+  game's seven, but may be off a small map of your own. They're taken to show a command's form, and
+  not to be advice under rule 18, since the ticket behind that rule keeps all other lines as they
+  were, and its cases print "b2 w" for a map of one row.
 
 ## Rules that must always hold
 1. In every wind, the drops caught plus the drops that drift away equal the drops that came in.
 2. Water never runs uphill, even through a pipe: no cistern is filled from ground that's below it.
+   A pipe never lifts water, so an uphill one is refused, and a level one is allowed.
 3. I win when every cistern gets its share under every listed wind, and never otherwise.
 4. Every drop that my nets catch ends up in one place: the cistern that it runs or is piped to, or
    the ground.
@@ -34,6 +37,7 @@
 16. A mountain with no pipes plays just as it would if the game had none, and as fast.
 17. A net that would catch nothing alone in a wind is never named as a robber in that wind, and every
     robbed net has a robber named.
+18. I'm never advised to type a square that's off the map.
 
 ## Other rules that a player would notice
 - A net's shadow is one square wide, and never refills.
@@ -50,6 +54,10 @@
   enough to fill it. If it goes short and they all drain to it, the line says "robs", and ends as in
   "but both fill Well, which is 16 short", or with "all" for several robbers.
 - Hanging a net where one already stands turns that net.
+- A line of one word that's no command gets the first of these that fits, in small letters. A square on
+  the current map, even a cistern's, is told to add "nw". `wind` or `mountain` with digits after it is
+  given its space, with the digits as typed. Any other word that reads as a square, such as z9 or
+  removeb2, "isn't a command or a square on this map".
 - A layout may win with nets to spare, and needn't match the mountain's answer.
 - `survey` and `hint` write a number of nets or changes as the table's last line does, as in
   "1,000 nets".

@@ -201,6 +201,8 @@ The proofs don't rule out a crash. They also leave out these parts, which are on
   input. The water map, the cisterns' rows, the stars and both views' lines of blame are read off the
   screen and compared with the slow model. That covers the words that a line uses, the order of its
   robbers, and the order of the lines under the table, none of which is proved.
+- The advice for a lone word such as `z9` or `wind1` is tested on maps of several sizes, and then
+  followed, to see that it names no square that's off the map.
 - That `survey` and `hint` are exact is tested, and isn't proved. On hundreds of tiny mountains,
   surveys are compared with judging every layout by the slow model, and on 240, hints with trying every
   sequence of changes. Half of each are given pipes. On the game's seven, the wins that are found are
