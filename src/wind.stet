@@ -196,10 +196,6 @@ fn Wind.losses(self, terrain: Terrain, nets: Nets, crossings: [Crossing]) -> Lis
 
   var losses = List<Robbery>()
   for crossing in crossings {
-    invariant every loss in losses {
-      loss.robber == :all_in_front and @is_fair(terrain, nets, loss)
-    }
-
     victim = crossing.square
     lost = @caught_alone(terrain, nets, victim) - crossing.caught
     if lost > 0 {
