@@ -12,8 +12,8 @@ pub data Passage { arrived: Drops, caught: Drops }
 
 pub data Sifting { passages: List<Passage>, drifted: Drops }
 
-// The net at `victim` would catch `drops` more if the one at `robber` were taken down.
-pub data Theft { robber: Size, victim: Size, drops: Int }
+// The net at `victim` would catch `drops` more if its robber were taken down.
+pub data Theft { victim: Size, drops: Int }
 
 // The drops that get past the first `count` grips.
 pub spec fn left_after(drops: Int, grips: [Percent], count: Int) -> Int {
@@ -57,8 +57,7 @@ pub spec fn gain(drops: Int, grips: [Percent], robber: Int, victim: Int) -> Int 
 pub fn thefts_by(drops: Drops, grips: [Percent], robber: Size) -> List<Theft> {
   require robber < grips.size
   claim every theft in result {
-    theft.robber == robber
-      and robber < theft.victim < grips.size
+    robber < theft.victim < grips.size
       and theft.drops == gain(drops, grips, robber, theft.victim)
       and theft.drops > 0
   }
@@ -85,7 +84,7 @@ pub fn thefts_by(drops: Drops, grips: [Percent], robber: Size) -> List<Theft> {
     }
 
     lost = without_robber[victim].caught - with_robber[victim].caught
-    if lost > 0 { thefts.push(Theft { robber, victim, drops: lost }) }
+    if lost > 0 { thefts.push(Theft { victim, drops: lost }) }
   }
 
   thefts

@@ -14,7 +14,7 @@ test "a part of a drop drifts on" {
 
 test "a net is blamed for what each one behind it would gain" {
   expect thefts_by(100, [60, 0, 60, 40], 0)
-    == [Theft { robber: 0, victim: 2, drops: 36 }, Theft { robber: 0, victim: 3, drops: 10 }]
+    == [Theft { victim: 2, drops: 36 }, Theft { victim: 3, drops: 10 }]
 }
 
 test "the last net robs nobody, and nor does one that catches nothing" {
