@@ -1,7 +1,6 @@
 import random
 import ./samples { hillside, nets_at, piped_hillside }
-import ./slow_model { Model, ModelWind, point_of, random_mountain }
-import ./square { Square }
+import ./slow_model { Model, ModelWind, Point, point_of, random_mountain }
 
 test "a layout wins when each cistern gets exactly its share in each wind" {
   verdict = judge(hillside(), nets_at([("b1", :nw), ("c2", :nw)]))
@@ -46,15 +45,17 @@ test "yields, robberies and wins match a slow model" {
         if model.filled(wind, position) < cistern.share { is_win = false }
       }
 
-      robberies = harvest.gust.robberies.map(robbery => {
-        robbers: List<Square> = match robbery.robber {
-          :net(square) => [square]
-          :all_in_front => given.nets_in_front(puzzle.terrain, nets, robbery.victim)
-        }
-
-        (robbers.map(point_of), point_of(robbery.victim), robbery.drops)
+      lone = harvest.gust.robberies.map(robbery => {
+        robbers: List<Point> = [point_of(robbery.robber)]
+        (robbers, point_of(robbery.victim), robbery.drops)
       })
 
+      joint = harvest.gust.joint_losses().map(loss => {
+        robbers = given.nets_in_front(puzzle.terrain, nets, loss.victim).map(point_of)
+        (robbers, point_of(loss.victim), loss.drops)
+      })
+
+      robberies = lone + joint
       joint_robberies += robberies.count(robbery => robbery.0.size > 1)
       expect robberies.sorted() == model.robberies(wind).keys().sorted()
     }

@@ -31,7 +31,7 @@ test "no mountain has a pipe" { expect all().all(puzzle => puzzle.pipes.is_empty
 fn mountain(number: Size) -> Puzzle { all()[number - 1] }
 
 fn has_robbery(puzzle: Puzzle, nets: Nets) -> Bool {
-  judge(puzzle, nets).harvests.any(harvest => not harvest.gust.robberies.is_empty())
+  judge(puzzle, nets).harvests.any(harvest => not harvest.gust.losses.is_empty())
 }
 
 test "mountain 1 is never won with one net in the other's shadow" {
@@ -53,11 +53,11 @@ test "mountain 4 can't be won without a robbery" {
 test "when mountain 4 is won, whoever is robbed at noon is the robber at midnight" {
   puzzle = mountain(4)
   for nets in layouts.all_winning(puzzle) {
-    robberies = judge(puzzle, nets).harvests.map(harvest => harvest.gust.robberies)
-    (noon, midnight) = (robberies[0], robberies[1])
-    expect not noon.is_empty()
-    for robbed in noon {
-      expect midnight.any(robbery => robbery.robber == :net(robbed.victim))
+    gusts = judge(puzzle, nets).harvests.map(harvest => harvest.gust)
+    (noon, midnight) = (gusts[0], gusts[1])
+    expect not noon.losses.is_empty()
+    for loss in noon.losses {
+      expect midnight.robberies.any(robbery => robbery.robber == loss.victim)
     }
   }
 }

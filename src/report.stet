@@ -4,7 +4,7 @@ import ./board { Board }
 import ./harvest { Harvest, Verdict }
 import ./puzzle { Outlets, Puzzle }
 import ./square { Square }
-import ./wind { Robbery, Wind }
+import ./wind { Wind }
 
 // The yield under each wind, all that each robbed net has lost, and whether the layout wins.
 pub fn summary(board: Board, verdict: Verdict) -> List<Text> {
@@ -13,7 +13,9 @@ pub fn summary(board: Board, verdict: Verdict) -> List<Text> {
   for at, harvest in verdict.harvests {
     wind = board.puzzle.winds[at]
     for loss in harvest.gust.losses.sorted_by(loss => loss.victim.row_order()) {
-      lines.push("* In wind {at + 1}, {accusation(board, outlets, wind, harvest, loss)}")
+      robbers = wind.nets_in_front(board.puzzle.terrain, board.nets, loss.victim)
+      blame = accusation(board.puzzle, outlets, harvest, robbers, loss.victim, loss.drops)
+      lines.push("* In wind {at + 1}, {blame}")
     }
   }
 
@@ -49,7 +51,15 @@ pub fn wind_detail(board: Board, wind: Wind, harvest: Harvest) -> List<Text> {
   }
 
   for robbery in gust.robberies {
-    lines.push("* {accusation(board, outlets, wind, harvest, robbery)}")
+    robbers = [robbery.robber]
+    blame = accusation(board.puzzle, outlets, harvest, robbers, robbery.victim, robbery.drops)
+    lines.push("* {blame}")
+  }
+
+  for loss in gust.joint_losses() {
+    robbers = wind.nets_in_front(board.puzzle.terrain, board.nets, loss.victim)
+    blame = accusation(board.puzzle, outlets, harvest, robbers, loss.victim, loss.drops)
+    lines.push("* {blame}")
   }
 
   lines.push("{gust.caught()} caught + {gust.drifted} drifted away = {gust.came_in} that came in.")
@@ -105,7 +115,7 @@ fn flagged(number: Int, is_flagged: Bool, flag: Str) -> Text {
 fn catch_cell(harvest: Harvest, net: Square) -> Text {
   crossing = harvest.gust.crossings.first_where(crossing => crossing.square == net)
     else panic("a gust crosses every square")
-  flagged(crossing.caught, harvest.gust.robberies.any(robbery => robbery.victim == net), "*")
+  flagged(crossing.caught, harvest.gust.losses.any(loss => loss.victim == net), "*")
 }
 
 fn destination(puzzle: Puzzle, outlet: Size?) -> Text {
@@ -121,19 +131,14 @@ fn route(puzzle: Puzzle, from: Square) -> Text {
 }
 
 fn accusation(
-  board: Board,
+  puzzle: Puzzle,
   outlets: Outlets,
-  wind: Wind,
   harvest: Harvest,
-  robbery: Robbery,
+  robbers: [Square],
+  victim: Square,
+  stolen: Int,
 ) -> Text {
-  proved require board.puzzle.are_outlets(outlets)
-
-  puzzle = board.puzzle
-  robbers: List<Square> = match robbery.robber {
-    :net(square) => [square]
-    :all_in_front => wind.nets_in_front(puzzle.terrain, board.nets, robbery.victim)
-  }
+  proved require puzzle.are_outlets(outlets)
 
   names = listed(robbers.map(square => square.name()))
   (robber, robs, starves, both) = if robbers.size == 1 {
@@ -142,8 +147,8 @@ fn accusation(
     ("{names} together", "rob", "starve", "all")
   }
 
-  loss = "{robbery.victim.name()} of {drops(robbery.drops)}"
-  match harvest.harm(puzzle, outlets, robbers, robbery.victim) {
+  loss = "{victim.name()} of {drops(stolen)}"
+  match harvest.harm(puzzle, outlets, robbers, victim) {
     :soaks_away => "{robber} {robs} {loss}, which would only soak away."
     :has_enough(at) => "{robber} {robs} {loss}, but {puzzle.cisterns[at].name} has enough."
     :shared(at) => {

@@ -3,7 +3,6 @@ part wind_rules
 part proofs/lanes
 part proofs/catches
 part proofs/robberies
-part proofs/joint_robberies
 part proofs/losses
 
 import ./compass { Direction }
@@ -25,22 +24,21 @@ pub table Angle | grip: Percent | words: Str {
 
 pub data Crossing { square: Square, arrived: Drops, caught: Drops }
 
-// One net is blamed for what the victim would gain if it were taken down. All the nets in front of
-// the victim are blamed together for all that it has lost.
-pub type Robber = net(Square) | all_in_front
+// The victim would catch `drops` more if the robber were taken down.
+pub data Robbery { robber: Square, victim: Square, drops: Int }
 
-pub data Robbery { robber: Robber, victim: Square, drops: Int }
+// The victim would catch `drops` more if it hung alone. Its robberies needn't add up to this, since
+// the other robbers catch more when one is taken down.
+pub data Loss { victim: Square, drops: Int }
 
-// All that a wind did. There's a crossing for each square of the map.
+// All that a wind did. There's a crossing for each square of the map, a robbery for each pair of
+// nets where one costs the other something, and a loss for each net that's robbed.
 pub data Gust {
   came_in: Int,
   drifted: Int,
   crossings: List<Crossing>,
-  // What each net costs each other one. Catches are rounded down, so a net can lose drops and yet
-  // gain nothing from any one net's going. Then its whole loss is listed here too.
   robberies: List<Robbery>,
-  // The whole loss of each net that catches less than it would alone.
-  losses: List<Robbery>,
+  losses: List<Loss>,
 }
 
 // A net works from either side, so facing away from the wind is as good as facing it.
@@ -97,6 +95,13 @@ fn Wind.lanes(self, terrain: Terrain) -> List<List<Square>> {
 
 pub fn Gust.caught(self) -> Int { @crossings.sum(crossing => crossing.caught) }
 
+// Catches are rounded down, so a net can lose drops and yet gain nothing from any one net's going.
+// These are the losses of such nets, which have no robbery to explain them.
+pub fn Gust.joint_losses(self) -> List<Loss> {
+  victims = Set.of(@robberies.map(robbery => robbery.victim))
+  @losses.filter(loss => not victims.has(loss.victim))
+}
+
 pub fn Wind.blow(self, terrain: Terrain, nets: Nets) -> Gust {
   claim result.caught() + result.drifted == result.came_in
 
@@ -125,24 +130,31 @@ pub fn Wind.blow(self, terrain: Terrain, nets: Nets) -> Gust {
   }
 
   // A net is robbed jointly, once, just when it has lost drops and no one net is to blame.
+  claim every loss in result.joint_losses() { @is_whole(terrain, nets, loss) }
   claim every victim: Square {
-    times_blamed_jointly(result.robberies, victim) == Int(@is_robbed_jointly(terrain, nets, victim))
+    times_listed(result.joint_losses(), victim) == Int(@is_robbed_jointly(terrain, nets, victim))
   }
 
   // No net loses drops without anyone being blamed.
   claim every victim: Square {
     if @loss(terrain, nets, victim) > 0 {
       result.robberies.any(robbery => robbery.victim == victim)
+        or result.joint_losses().any(loss => loss.victim == victim)
     }
   }
 
   // Each net that has lost drops has one entry in `losses`, for all of them. No other net has one.
-  claim @are_whole_losses(terrain, nets, result.losses)
-
-  // The table stars the victims of the robberies, and prints a line for each of the losses.
+  claim every loss in result.losses { @is_whole(terrain, nets, loss) }
   claim every victim: Square {
-    result.losses.count(loss => loss.victim == victim)
-      == Int(result.robberies.any(robbery => robbery.victim == victim))
+    times_listed(result.losses, victim) == Int(@loss(terrain, nets, victim) > 0)
+  }
+
+  // The table and `wind N` tell of the same victims.
+  claim every victim: Square {
+    times_listed(result.losses, victim) == Int(
+      result.robberies.any(robbery => robbery.victim == victim)
+        or result.joint_losses().any(loss => loss.victim == victim)
+    )
   }
 
   lanes = @lanes(terrain)
@@ -156,7 +168,6 @@ pub fn Wind.blow(self, terrain: Terrain, nets: Nets) -> Gust {
 
     invariant every crossing in crossings { @is_right(terrain, nets, crossing) }
     invariant every robbery in robberies { @is_fair(terrain, nets, robbery) }
-    invariant every robbery in robberies { robbery.robber is :net(_) }
     invariant @blames_within(terrain, nets, robberies, lanes[..done])
 
     grips = squares.map(square => @grip(terrain, nets, square))
@@ -173,20 +184,14 @@ pub fn Wind.blow(self, terrain: Terrain, nets: Nets) -> Gust {
   }
 
   losses = @losses(terrain, nets, crossings)
-  joint = @joint_robberies(terrain, nets, losses, robberies)
-  robberies.append(joint)
   Gust { came_in: lanes.size * @drops, drifted, crossings, robberies, losses }
 }
 
-// A robbery for each net that has lost drops, for all that it has lost.
-fn Wind.losses(self, terrain: Terrain, nets: Nets, crossings: [Crossing]) -> List<Robbery> {
+fn Wind.losses(self, terrain: Terrain, nets: Nets, crossings: [Crossing]) -> List<Loss> {
   proved require every crossing in crossings { @is_right(terrain, nets, crossing) }
-  claim every loss in result {
-    loss.robber == :all_in_front and @is_fair(terrain, nets, loss)
-  }
-
+  claim every loss in result { @is_whole(terrain, nets, loss) }
   claim every victim: Square {
-    times_blamed_jointly(result, victim)
+    times_listed(result, victim)
       == if @loss(terrain, nets, victim) > 0 {
         crossings.count(crossing => crossing.square == victim)
       } else {
@@ -194,46 +199,14 @@ fn Wind.losses(self, terrain: Terrain, nets: Nets, crossings: [Crossing]) -> Lis
       }
   }
 
-  var losses = List<Robbery>()
+  var losses = List<Loss>()
   for crossing in crossings {
     victim = crossing.square
     lost = @caught_alone(terrain, nets, victim) - crossing.caught
-    if lost > 0 {
-      losses.push(Robbery { robber: :all_in_front, victim, drops: lost })
-    }
+    if lost > 0 { losses.push(Loss { victim, drops: lost }) }
   }
 
   losses
-}
-
-// The losses of the nets that aren't the victim of any robbery that's been `found`.
-fn Wind.joint_robberies(
-  self,
-  terrain: Terrain,
-  nets: Nets,
-  losses: [Robbery],
-  found: [Robbery],
-) -> List<Robbery> {
-  proved require @are_whole_losses(terrain, nets, losses)
-  proved require @are_lone_robberies(terrain, nets, found)
-  claim every robbery in result {
-    robbery.robber == :all_in_front and @is_fair(terrain, nets, robbery)
-  }
-
-  claim every victim: Square {
-    times_blamed_jointly(result, victim) == Int(@is_robbed_jointly(terrain, nets, victim))
-  }
-
-  victims = Set.of(found.map(robbery => robbery.victim))
-
-  prove every victim: Square {
-    @is_robbed_jointly(terrain, nets, victim)
-      == (@loss(terrain, nets, victim) > 0 and not victims.has(victim))
-  } by {
-    unblamed_loss_is_joint(self, terrain, nets, found, victim)
-  }
-
-  losses.filter(loss => not victims.has(loss.victim))
 }
 
 // The nets upwind of this square that would catch something alone, in the order that the mist meets
@@ -304,7 +277,7 @@ fn robberies_in(squares: [Square], drops: Drops, grips: [Percent]) -> List<Robbe
       }
 
       robberies.push(Robbery {
-        robber: :net(squares[at]),
+        robber: squares[at],
         victim: squares[theft.victim],
         drops: theft.drops,
       })

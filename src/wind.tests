@@ -34,9 +34,7 @@ test "a net catches nothing above the mist or below it" {
 
 test "the wind decides which of two nets is the robber" {
   nets: [(Str, Direction)] = [("a1", :nw), ("c3", :nw)]
-  expect blow(:nw, nets).robberies
-    == [Robbery { robber: :net(at("a1")), victim: at("c3"), drops: 36 }]
-  expect blow(:se, nets).robberies
-    == [Robbery { robber: :net(at("c3")), victim: at("a1"), drops: 36 }]
+  expect blow(:nw, nets).robberies == [Robbery { robber: at("a1"), victim: at("c3"), drops: 36 }]
+  expect blow(:se, nets).robberies == [Robbery { robber: at("c3"), victim: at("a1"), drops: 36 }]
   expect blow(:w, nets).robberies.is_empty()
 }

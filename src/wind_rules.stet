@@ -78,27 +78,21 @@ spec fn Wind.is_robbed_jointly(self, terrain: Terrain, nets: Nets, victim: Squar
 }
 
 spec fn Wind.is_fair(self, terrain: Terrain, nets: Nets, robbery: Robbery) -> Bool {
-  nets.has(robbery.victim) and robbery.drops > 0 and match robbery.robber {
-    :net(robber) => nets.has(robber)
-      and @is_upwind(robber, robbery.victim)
-      and robbery.drops == @gain(terrain, nets, robber, robbery.victim)
-    :all_in_front => robbery.drops == @loss(terrain, nets, robbery.victim)
-  }
+  nets.has(robbery.robber)
+    and nets.has(robbery.victim)
+    and @is_upwind(robbery.robber, robbery.victim)
+    and robbery.drops > 0
+    and robbery.drops == @gain(terrain, nets, robbery.robber, robbery.victim)
 }
 
-spec fn Wind.are_whole_losses(self, terrain: Terrain, nets: Nets, losses: [Robbery]) -> Bool {
-  (every loss in losses {
-    loss.robber == :all_in_front and @is_fair(terrain, nets, loss)
-  })
-    and every victim: Square {
-      times_blamed_jointly(losses, victim) == Int(@loss(terrain, nets, victim) > 0)
-    }
+spec fn Wind.is_whole(self, terrain: Terrain, nets: Nets, loss: Loss) -> Bool {
+  nets.has(loss.victim) and loss.drops > 0 and loss.drops == @loss(terrain, nets, loss.victim)
 }
 
 spec fn times_blamed(robberies: [Robbery], robber: Square, victim: Square) -> Int {
-  robberies.count(robbery => robbery.robber == :net(robber) and robbery.victim == victim)
+  robberies.count(robbery => robbery.robber == robber and robbery.victim == victim)
 }
 
-spec fn times_blamed_jointly(robberies: [Robbery], victim: Square) -> Int {
-  robberies.count(robbery => robbery.robber == :all_in_front and robbery.victim == victim)
+spec fn times_listed(losses: [Loss], victim: Square) -> Int {
+  losses.count(loss => loss.victim == victim)
 }

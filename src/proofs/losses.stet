@@ -27,13 +27,11 @@ pub proof fn loss_has_a_robber(wind: Wind, terrain: Terrain, nets: Nets, net: Sq
 // `nets_in_front` leaves out a net that would catch nothing alone. Nor is one blamed by itself.
 pub proof fn lone_robber_can_catch(wind: Wind, terrain: Terrain, nets: Nets, robbery: Robbery) {
   claim if wind.blow(terrain, nets) returns gust {
-    if gust.robberies.has(robbery) and robbery.robber is :net(robber) {
-      wind.can_catch(terrain, nets, robber)
-    }
+    if gust.robberies.has(robbery) { wind.can_catch(terrain, nets, robbery.robber) }
   }
 
-  if robbery.robber is :net(robber) and not wind.can_catch(terrain, nets, robber) {
-    same_mist_without(wind, terrain, nets, robber, robbery.victim)
+  if not wind.can_catch(terrain, nets, robbery.robber) {
+    same_mist_without(wind, terrain, nets, robbery.robber, robbery.victim)
   }
 }
 
@@ -56,5 +54,20 @@ proof fn full_mist_without_nets_in_front(wind: Wind, terrain: Terrain, nets: Net
 
   if terrain.has(square) and not wind.enters_at(terrain, square) {
     full_mist_without_nets_in_front(wind, terrain, nets, square.step(wind.from))
+  }
+}
+
+proof fn line_is_upwind(wind: Wind, terrain: Terrain, squares: [Square], other: Square) {
+  require terrain.is_line(squares, wind.from)
+  claim squares[1..].has(other) == (wind.is_upwind(other, squares[0]) and terrain.has(other))
+
+  prove every at in 0..squares.size {
+    squares[at].column == squares[0].column + at * wind.from.column_step
+      and squares[at].row == squares[0].row + at * wind.from.row_step
+  }
+
+  steps = max((other.column - squares[0].column).abs(), (other.row - squares[0].row).abs())
+  if wind.is_upwind(other, squares[0]) and terrain.has(other) {
+    prove squares[1..][steps - 1] == other
   }
 }

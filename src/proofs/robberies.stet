@@ -4,7 +4,7 @@ part of wind
 spec fn is_theft(robbery: Robbery, squares: [Square], drops: Int, grips: [Percent]) -> Bool {
   any robber in 0..squares.size {
     any victim in robber + 1..squares.size {
-      robbery.robber == :net(squares[robber])
+      robbery.robber == squares[robber]
         and robbery.victim == squares[victim]
         and robbery.drops == lane.gain(drops, grips, robber, victim)
         and robbery.drops > 0
