@@ -4,6 +4,7 @@ part proofs/lanes
 part proofs/catches
 part proofs/robberies
 part proofs/losses
+part proofs/consequences
 
 import ./compass { Direction }
 import ./lane { Drops, Percent }
@@ -98,27 +99,26 @@ pub fn Gust.caught(self) -> Int { @crossings.sum(crossing => crossing.caught) }
 // Catches are rounded down, so a net can lose drops and yet gain nothing from any one net's going.
 // These are the losses of such nets, which have no robbery to explain them.
 pub fn Gust.joint_losses(self) -> List<Loss> {
+  claim every loss in result { @losses.has(loss) }
+  claim every victim: Square {
+    is_explained = @robberies.any(robbery => robbery.victim == victim)
+    times_listed(result, victim) == if is_explained { 0 } else { times_listed(@losses, victim) }
+  }
+
   victims = Set.of(@robberies.map(robbery => robbery.victim))
   @losses.filter(loss => not victims.has(loss.victim))
 }
 
+// These claims pin down each part of the gust. What follows from them is in proofs/consequences.
 pub fn Wind.blow(self, terrain: Terrain, nets: Nets) -> Gust {
-  claim result.caught() + result.drifted == result.came_in
-
-  // The same without `caught`, so that it holds whatever that does.
-  claim result.crossings.sum(crossing => crossing.caught) + result.drifted == result.came_in
-  claim result.came_in == @lanes(terrain).size * @drops
+  // Drops come in at each square of the upwind edge, and all of them are caught or drift away.
   claim result.came_in == terrain.squares().count(square => @enters_at(terrain, square)) * @drops
+  claim result.crossings.sum(crossing => crossing.caught) + result.drifted == result.came_in
+
+  // Each square is crossed once, and catches just what the rules say.
+  claim every crossing in result.crossings { @is_right(terrain, nets, crossing) }
   claim every square: Square {
     result.crossings.count(crossing => crossing.square == square) == Int(terrain.has(square))
-  }
-
-  claim every crossing in result.crossings { @is_right(terrain, nets, crossing) }
-
-  // Nothing is caught without a net, or by one that the mist doesn't touch.
-  claim every crossing in result.crossings { nets.has(crossing.square) or crossing.caught == 0 }
-  claim every crossing in result.crossings {
-    @low <= terrain.height(crossing.square) <= @high or crossing.caught == 0
   }
 
   // Each robbery is real, and whenever one net changes another's catch, that's listed once.
@@ -129,32 +129,10 @@ pub fn Wind.blow(self, terrain: Terrain, nets: Nets) -> Gust {
     }
   }
 
-  // A net is robbed jointly, once, just when it has lost drops and no one net is to blame.
-  claim every loss in result.joint_losses() { @is_whole(terrain, nets, loss) }
-  claim every victim: Square {
-    times_listed(result.joint_losses(), victim) == Int(@is_robbed_jointly(terrain, nets, victim))
-  }
-
-  // No net loses drops without anyone being blamed.
-  claim every victim: Square {
-    if @loss(terrain, nets, victim) > 0 {
-      result.robberies.any(robbery => robbery.victim == victim)
-        or result.joint_losses().any(loss => loss.victim == victim)
-    }
-  }
-
-  // Each net that has lost drops has one entry in `losses`, for all of them. No other net has one.
+  // Each net that has lost drops has one loss, for all of them. No other net has one.
   claim every loss in result.losses { @is_whole(terrain, nets, loss) }
   claim every victim: Square {
     times_listed(result.losses, victim) == Int(@loss(terrain, nets, victim) > 0)
-  }
-
-  // The table and `wind N` tell of the same victims.
-  claim every victim: Square {
-    times_listed(result.losses, victim) == Int(
-      result.robberies.any(robbery => robbery.victim == victim)
-        or result.joint_losses().any(loss => loss.victim == victim)
-    )
   }
 
   lanes = @lanes(terrain)
