@@ -1,11 +1,9 @@
 // Every layout of a tiny mountain, judged by the slow model. It calls nothing of the search's.
-import random
 import ./compass { Direction }
-import ./puzzle { Cistern, Puzzle }
-import ./slow_model { Model, ModelWind, with_random_pipes }
+import ./puzzle { Puzzle }
+import ./slow_model { Model, ModelWind }
 import ./square { Square }
-import ./terrain { Height, Terrain }
-import ./wind { Nets, Wind }
+import ./wind { Nets }
 
 // In the order that hints prefer them.
 pub const facings: [Direction; 4] = [:n, :ne, :w, :nw]
@@ -54,30 +52,4 @@ pub fn wins(puzzle: Puzzle, nets: Nets) -> Bool {
 // The same for any two layouts that have the same nets, in whatever order they were hung.
 pub fn name(nets: Nets) -> Text {
   nets.map((square, facing) => square.name() + facing.label).sorted().join(" ")
-}
-
-// Six or eight squares, with the cisterns lowest. In thin mist, rounding often decides who wins.
-pub fn tiny_mountain(edit rng: random.Rng, has_pipes: Bool = false) -> Puzzle {
-  (width, depth) = [(6, 1), (1, 6), (3, 2), (2, 3), (4, 2)][rng.below(5)]
-  var rows = List.filled_by(depth, _ => List.filled_by(width, _ => Height(rng.between(1, 5))))
-  var squares = Terrain { width, rows }.squares()
-  rng.shuffle(edit squares)
-  drops = [6, 100][rng.below(2)]
-  cisterns = List.filled_by(rng.between(1, 2), at => Cistern {
-    name: ["Well", "Goats"][at],
-    square: squares[at],
-    share: rng.between(1, drops * 3 / 4),
-  })
-
-  for cistern in cisterns { rows[cistern.square.row][cistern.square.column] = 0 }
-  winds = List.filled_by(rng.between(1, 3), _ => Wind {
-    from: Direction.all[rng.below(8)],
-    drops: rng.between(drops, 2 * drops),
-    low: rng.between(0, 2),
-    high: rng.between(4, 5),
-  })
-
-  net_count = rng.between(1, if squares.size == 6 { 5 } else { 3 })
-  puzzle = Puzzle { terrain: Terrain { width, rows }, cisterns, winds, net_count }
-  if has_pipes { with_random_pipes(puzzle, edit rng) } else { puzzle }
 }

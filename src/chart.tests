@@ -1,6 +1,7 @@
 import random
+import ./random_mountains { crowded_mountain }
 import ./samples { at, hillside, nets_at }
-import ./slow_model { Model, ModelWind, point_of, random_mountain }
+import ./slow_model { Model, ModelWind, point_of }
 
 fn Chart.nets_of(self, layout: [Net]) -> Nets {
   Map.of(layout, net => (@square(net.spot), net.direction()))
@@ -22,7 +23,7 @@ test "a gauge's yields match the slow model" {
   has_pipes = each(false, true)
   var rng = random.new(2)
   for round in 0..2000 {
-    (puzzle, nets) = random_mountain(edit rng, is_thin: round >= 1500, has_pipes: has_pipes)
+    (puzzle, nets) = crowded_mountain(edit rng, is_thin: round >= 1500, has_pipes: has_pipes)
     chart = Chart.new(puzzle)
     model = Model.new(puzzle, nets)
     var gauge = Gauge.new(chart)
@@ -40,7 +41,7 @@ test "a supply has just the nets that bring its cistern something alone" {
   has_pipes = each(false, true)
   var rng = random.new(3)
   for round in 0..200 {
-    (puzzle, _) = random_mountain(edit rng, is_thin: round >= 100, has_pipes: has_pipes)
+    (puzzle, _) = crowded_mountain(edit rng, is_thin: round >= 100, has_pipes: has_pipes)
     chart = Chart.new(puzzle)
     for position, wind in puzzle.winds {
       for cistern, supply in chart.currents[position].supplies {

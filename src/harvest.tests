@@ -1,6 +1,7 @@
 import random
+import ./random_mountains { crowded_mountain }
 import ./samples { hillside, nets_at, piped_hillside }
-import ./slow_model { Model, ModelWind, Point, point_of, random_mountain }
+import ./slow_model { Model, ModelWind, Point, point_of }
 
 test "a layout wins when each cistern gets exactly its share in each wind" {
   verdict = judge(hillside(), nets_at([("b1", :nw), ("c2", :nw)]))
@@ -32,7 +33,7 @@ test "yields, robberies and wins match a slow model" {
   has_pipes = each(false, true)
   var rng = random.new(1), wins = 0, joint_robberies = 0
   for round in 0..4000 {
-    (puzzle, nets) = random_mountain(edit rng, is_thin: round >= 3000, has_pipes: has_pipes)
+    (puzzle, nets) = crowded_mountain(edit rng, is_thin: round >= 3000, has_pipes: has_pipes)
     model = Model.new(puzzle, nets)
     verdict = judge(puzzle, nets)
     var is_win = true

@@ -1,7 +1,8 @@
 import random
-import ./all_layouts { facings, name, open_ground, tiny_mountain, wins, with_net }
+import ./all_layouts { facings, name, open_ground, wins, with_net }
 import ./effort { usual_effort }
 import ./mountains
+import ./random_mountains { tiny_mountain }
 import ./samples { at, hillside, nets_at }
 import ./wind { Nets }
 

@@ -2,10 +2,10 @@
 import random
 import ./compass { Direction }
 import ./harvest { Verdict, judge }
-import ./puzzle { Cistern, Puzzle }
+import ./puzzle { Puzzle }
+import ./random_mountains { small_slope }
 import ./square { Square }
-import ./terrain { Height, Terrain }
-import ./wind { Nets, Wind }
+import ./wind { Nets }
 
 // A net works from either side, so the other four points would only repeat these.
 const facings: [Direction; 4] = [:n, :ne, :w, :nw]
@@ -91,30 +91,10 @@ fn in_order(layouts: [Nets]) -> List<List<Text>> {
   layouts.map(nets => nets.map((square, facing) => square.name() + facing.label).sorted()).sorted()
 }
 
-// Two cisterns at the foot of a slope of three rows.
-fn tiny_mountain(edit rng: random.Rng) -> Puzzle {
-  rows = List.filled_by(3, row => List.filled_by(3, _ => Height(4 - 2 * row + rng.below(3))))
-  Puzzle {
-    terrain: Terrain { width: 3, rows },
-    cisterns: [0, 2].map(column => Cistern {
-      name: "Well",
-      square: Square { column, row: 2 },
-      share: rng.between(1, 70),
-    }),
-    winds: List.filled_by(2, _ => Wind {
-      from: Direction.all[rng.below(8)],
-      drops: 100,
-      low: rng.between(0, 3),
-      high: rng.between(4, 6),
-    }),
-    net_count: rng.between(2, 3),
-  }
-}
-
 test "the search finds just the layouts that trying them all does" {
   var rng = random.new(1), winnable = 0
   for _ in 0..40 {
-    puzzle = tiny_mountain(edit rng)
+    puzzle = small_slope(edit rng)
     expected = winning_by_trying_all(puzzle)
     expect in_order(all_winning(puzzle)) == in_order(expected)
     if not expected.is_empty() { winnable += 1 }

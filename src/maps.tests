@@ -1,7 +1,8 @@
 import random
 import ./puzzle_file
+import ./random_mountains { crowded_mountain }
 import ./samples { at, hillside, piped_hillside }
-import ./slow_model { Model, point_of, random_mountain }
+import ./slow_model { Model, point_of }
 
 fn two_nets() -> Board {
   var board = Board.new(hillside())
@@ -34,7 +35,7 @@ test "a pipe is shown on the water map, even in a hollow or under a net" {
 
 test "the water map marks each square with the cistern that a slow model finds" (seed: u32) {
   var rng = random.new(seed)
-  (puzzle, _) = random_mountain(edit rng, is_thin: false, has_pipes: each(false, true))
+  (puzzle, _) = crowded_mountain(edit rng, is_thin: false, has_pipes: each(false, true))
   model = Model.new(puzzle, Map())
   lines = overview(Board.new(puzzle))
   for square in puzzle.terrain.squares() {

@@ -1,7 +1,8 @@
 import random
-import ./all_layouts { tiny_mountain }
+import ./all_layouts
 import ./effort { usual_effort }
 import ./mountains
+import ./random_mountains { tiny_mountain }
 
 test "each of the game's mountains takes under a hundredth of the effort, whatever the layout" {
   chart = Chart.new(mountains.all()[each(0..7)])

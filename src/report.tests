@@ -1,8 +1,9 @@
 import random
 import ./compass { Direction }
 import ./harvest { gather, judge }
+import ./random_mountains { crowded_mountain }
 import ./samples { at, blame_in, hillside, piped_hillside }
-import ./slow_model { Model, ModelWind, Point, point_of, random_mountain }
+import ./slow_model { Model, ModelWind, Point, point_of }
 
 fn board_with(nets: [(Str, Direction)]) -> Board {
   var board = Board.new(Puzzle { ..hillside(), net_count: 3 })
@@ -155,7 +156,7 @@ test "a route ends at a pipe, and is only called piped if it does" {
 
 fn random_board(edit rng: random.Rng, has_pipes: Bool) -> Board {
   is_thin = rng.below(2) == 0
-  (puzzle, nets) = random_mountain(edit rng, is_thin, has_pipes)
+  (puzzle, nets) = crowded_mountain(edit rng, is_thin, has_pipes)
   var board = Board.new(puzzle)
   for square, facing in nets { board.hang(square, facing) }
   board
@@ -216,7 +217,7 @@ fn drops_lost_by(net: Square, line: Str) -> Int? {
 test "each line of blame names a robber, and only nets that would catch something alone" {
   var rng = random.new(2), robbed_robbers = 0
   for _ in 0..2000 {
-    (drawn, nets) = random_mountain(edit rng, is_thin: true, has_pipes: false)
+    (drawn, nets) = crowded_mountain(edit rng, is_thin: true, has_pipes: false)
 
     // With 2 drops, a net catches one head-on, and none at a slant.
     given = Wind { ..drawn.winds[0], drops: rng.between(1, 4) }

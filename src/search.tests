@@ -1,8 +1,9 @@
 import random
-import ./all_layouts { name, tiny_mountain }
+import ./all_layouts { name }
 import ./effort { usual_effort }
 import ./layouts
 import ./mountains
+import ./random_mountains { tiny_mountain }
 import ./samples { hillside }
 import ./wind { Nets }
 

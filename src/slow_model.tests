@@ -1,10 +1,8 @@
 // A slow model of the rules in README.md, which calls nothing of the code's. It has no lanes, and
 // looks upwind from each net instead.
-import random
 import ./compass { Direction }
-import ./puzzle { Cistern, Puzzle }
+import ./puzzle { Puzzle }
 import ./square { Square }
-import ./terrain { Height, Terrain }
 import ./wind { Nets, Wind }
 
 pub type Model {
@@ -124,48 +122,3 @@ pub fn Model.losses(self, wind: ModelWind) -> List<(List<Point>, Point, Int)> {
 }
 
 pub fn point_of(square: Square) -> Point { (square.column, square.row) }
-
-// Lays up to three pipes, wherever one may go.
-pub fn with_random_pipes(take puzzle: Puzzle, edit rng: random.Rng) -> Puzzle {
-  terrain = puzzle.terrain
-  squares = terrain.squares()
-  var pipes = Map<Square, Size>()
-  for _ in 0..3 {
-    square = squares[rng.below(squares.size)]
-    to = rng.below(puzzle.cisterns.size)
-    if puzzle.cisterns.any(cistern => cistern.square == square) { continue }
-    if terrain.height(square) >= terrain.height(puzzle.cisterns[to].square) { pipes[square] = to }
-  }
-
-  Puzzle { ..puzzle, pipes }
-}
-
-// Small, low and crowded, so that ties, shared lanes and wins are all common. In thin mist,
-// rounding often decides who is robbed.
-pub fn random_mountain(edit rng: random.Rng, is_thin: Bool, has_pipes: Bool) -> (Puzzle, Nets) {
-  width = rng.between(2, 5)
-  rows = List.filled_by(rng.between(1, 5), _ => List.filled_by(width, _ => Height(rng.below(5))))
-  terrain = Terrain { width, rows }
-  var squares = terrain.squares()
-  rng.shuffle(edit squares)
-
-  cisterns = squares[..rng.between(1, 2)].map(square => Cistern {
-    name: if square == squares[0] { "Well" } else { "Goats" },
-    square,
-    share: rng.between(1, 30),
-  })
-
-  nets = Map.of(
-    squares[cisterns.size..].first_items(rng.below(12)),
-    square => (square, Direction.all[rng.below(8)]),
-  )
-  winds = List.filled_by(rng.between(1, 3), _ => Wind {
-    from: Direction.all[rng.below(8)],
-    drops: rng.between(1, if is_thin { 9 } else { 200 }),
-    low: rng.between(0, 2),
-    high: rng.between(2, 4),
-  })
-
-  puzzle = Puzzle { terrain, cisterns, winds, net_count: 12 }
-  (if has_pipes { with_random_pipes(puzzle, edit rng) } else { puzzle }, nets)
-}

@@ -1,8 +1,9 @@
 import random
-import ./all_layouts { serves, tiny_mountain, wins }
+import ./all_layouts { serves, wins }
 import ./layouts
 import ./mountains
 import ./puzzle_file
+import ./random_mountains { tiny_mountain }
 
 fn told(file: Str) -> List<Text> {
   puzzle = puzzle_file.parse(file)
