@@ -1,5 +1,5 @@
 import random
-import ./all_layouts { facings, name, open_ground, wins, with_net }
+import ./exhaustive_search { every_layout, facings, name, open_ground, wins, with_net }
 import ./effort { usual_effort }
 import ./mountains
 import ./random_mountains { tiny_mountain }
@@ -114,7 +114,7 @@ fn changes_to(puzzle: Puzzle, nets: Nets) -> List<(Step, Nets)> {
 // The fewest changes from each layout to a win. Every change can be reversed by another, so this
 // spreads out from the wins, a change at a time.
 fn distances(puzzle: Puzzle) -> Map<Text, Int> {
-  var edge = all_layouts.of(puzzle).filter(nets => wins(puzzle, nets))
+  var edge = exhaustive_search.winning_layouts(puzzle)
   var found = Map.of(edge, nets => (name(nets), 0)), distance = 0
   while not edge.is_empty() {
     distance += 1
@@ -146,7 +146,7 @@ test "a hint matches trying every change, from any layout" {
   for _ in 0..30 {
     puzzle = tiny_mountain(edit rng, has_pipes)
     distance_of = distances(puzzle)
-    var layouts = all_layouts.of(puzzle)
+    var layouts = every_layout(puzzle)
     rng.shuffle(edit layouts)
     for nets in layouts.first_items(150) + [Map()] {
       expected = by_trying_all(puzzle, distance_of, nets)
@@ -192,7 +192,7 @@ test "with only just enough effort for the first hint, the rest still lead to a 
   for _ in 0..150 {
     puzzle = tiny_mountain(edit rng)
     if next(Board.new(puzzle)) == :unwinnable { continue }
-    layouts = all_layouts.of(puzzle).filter(nets => not wins(puzzle, nets))
+    layouts = every_layout(puzzle).filter(nets => not wins(puzzle, nets))
     var efforts = Set<Int>()
     for nets in List.filled_by(5, _ => layouts[rng.below(layouts.size)]) + [Map()] {
       board = board_with(puzzle, nets)
@@ -210,7 +210,7 @@ test "with only just enough effort for the first hint, the rest still lead to a 
 
 // Gives the mountain one of its wins as an answer, in any order, if it has one.
 fn with_random_answer(puzzle: Puzzle, edit rng: random.Rng) -> Puzzle {
-  var layouts = all_layouts.of(puzzle)
+  var layouts = every_layout(puzzle)
   rng.shuffle(edit layouts)
   win = layouts.first_where(nets => wins(puzzle, nets)) else return puzzle
   Puzzle { ..puzzle, answer: shuffled(win, edit rng) }
@@ -229,7 +229,7 @@ test "a layout gets one hint, in whatever order it was hung and however the hint
   var rng = random.new(7), hints = List<Hint>()
   for _ in 0..60 {
     puzzle = with_random_answer(tiny_mountain(edit rng), edit rng)
-    var layouts = all_layouts.of(puzzle)
+    var layouts = every_layout(puzzle)
     rng.shuffle(edit layouts)
 
     // A net is only taken down for the answer's sake once all of the answer is up.
@@ -254,7 +254,7 @@ test "a hint that's short of effort either gives a step, or says why not and to 
   for _ in 0..60 {
     drawn = tiny_mountain(edit rng)
     puzzle = if rng.below(2) == 0 { drawn } else { with_random_answer(drawn, edit rng) }
-    layouts = all_layouts.of(puzzle)
+    layouts = every_layout(puzzle)
     for _ in 0..10 {
       board = board_with(puzzle, layouts[rng.below(layouts.size)])
       hint = with_effort(board, random_effort(edit rng))

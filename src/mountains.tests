@@ -1,6 +1,6 @@
 import ./compass { Direction }
 import ./harvest { judge }
-import ./layouts
+import ./pruned_search
 import ./wind { Nets }
 
 test "the mountains come in order" {
@@ -36,7 +36,7 @@ fn has_robbery(puzzle: Puzzle, nets: Nets) -> Bool {
 
 test "mountain 1 is never won with one net in the other's shadow" {
   puzzle = mountain(1)
-  winning = layouts.all_winning(puzzle)
+  winning = pruned_search.winning_layouts(puzzle)
   expect not winning.is_empty() and not winning.any(nets => has_robbery(puzzle, nets))
 }
 
@@ -46,13 +46,13 @@ test "mountain 3 has one net for each of three cisterns" {
 
 test "mountain 4 can't be won without a robbery" {
   puzzle = mountain(4)
-  winning = layouts.all_winning(puzzle)
+  winning = pruned_search.winning_layouts(puzzle)
   expect not winning.is_empty() and winning.all(nets => has_robbery(puzzle, nets))
 }
 
 test "when mountain 4 is won, whoever is robbed at noon is the robber at midnight" {
   puzzle = mountain(4)
-  for nets in layouts.all_winning(puzzle) {
+  for nets in pruned_search.winning_layouts(puzzle) {
     gusts = judge(puzzle, nets).harvests.map(harvest => harvest.gust)
     (noon, midnight) = (gusts[0], gusts[1])
     expect not noon.losses.is_empty()
@@ -76,12 +76,13 @@ test "on mountain 6, one wind slips past a net however it's turned" {
 test "mountain 7 has six nets, and only one layout wins it" {
   puzzle = mountain(7)
   expect puzzle.net_count == 6
-  expect layouts.all_winning(puzzle) == [puzzle.answer]
+  expect pruned_search.winning_layouts(puzzle) == [puzzle.answer]
 }
 
 // So the test above would notice if the mountain were made easier.
 test "mountain 7 would have hundreds of winning layouts if its Well needed 20" {
   var puzzle = mountain(7)
   puzzle.cisterns[1].share = 20
-  expect puzzle.cisterns[1].name == "Well" and 200 <= layouts.all_winning(puzzle).size < 1000
+  expect puzzle.cisterns[1].name == "Well"
+    and 200 <= pruned_search.winning_layouts(puzzle).size < 1000
 }

@@ -1,5 +1,5 @@
 import random
-import ./all_layouts
+import ./exhaustive_search { every_layout, wins }
 import ./effort { usual_effort }
 import ./mountains
 import ./random_mountains { tiny_mountain }
@@ -14,10 +14,10 @@ test "both searches find the same route" {
   for _ in 0..100 {
     puzzle = tiny_mountain(edit rng)
     chart = Chart.new(puzzle)
-    var layouts = all_layouts.of(puzzle)
+    var layouts = every_layout(puzzle)
     rng.shuffle(edit layouts)
     for nets in layouts.first_items(30) + [Map()] {
-      if all_layouts.wins(puzzle, nets) { continue }
+      if wins(puzzle, nets) { continue }
       expected = of_all_wins(chart, chart.layout(nets), usual_effort)
       expect of_nearby_wins(chart, chart.layout(nets), usual_effort) == expected
       if expected is not none { routes += 1 }

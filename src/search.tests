@@ -1,8 +1,8 @@
 import random
-import ./all_layouts { name }
+import ./exhaustive_search { every_layout, name, wins }
 import ./effort { usual_effort }
-import ./layouts
 import ./mountains
+import ./pruned_search
 import ./random_mountains { tiny_mountain }
 import ./samples { hillside }
 import ./wind { Nets }
@@ -23,12 +23,12 @@ test "each winning layout is found once, from a bare mountain or with some nets 
   var rng = random.new(1), winnable = 0
   for _ in 0..150 {
     puzzle = tiny_mountain(edit rng)
-    every_layout = all_layouts.of(puzzle)
-    winning = every_layout.filter(nets => all_layouts.wins(puzzle, nets))
+    layouts = every_layout(puzzle)
+    winning = layouts.filter(nets => wins(puzzle, nets))
     expect names_of_wins(puzzle, Map()) == winning.map(name).sorted()
     if not winning.is_empty() { winnable += 1 }
 
-    few = every_layout.filter(nets => nets.size <= 2)
+    few = layouts.filter(nets => nets.size <= 2)
     kept = few[rng.below(few.size)]
     with_kept = winning.filter(nets => kept.all((square, facing) => nets.get(square) == facing))
     expect names_of_wins(puzzle, kept) == with_kept.map(name).sorted()
@@ -39,7 +39,7 @@ test "each winning layout is found once, from a bare mountain or with some nets 
 
 test "the game's mountains have the wins that judging whole layouts finds" {
   puzzle = mountains.all()[each(0..7)]
-  expect names_of_wins(puzzle, Map()) == layouts.all_winning(puzzle).map(name).sorted()
+  expect names_of_wins(puzzle, Map()) == pruned_search.winning_layouts(puzzle).map(name).sorted()
 }
 
 test "a search that's stopped can be run again" {
@@ -53,7 +53,7 @@ test "a search that's stopped can be run again" {
       seen < limit
     })
 
-    expect seen == min(limit, layouts.all_winning(hillside()).size)
+    expect seen == min(limit, pruned_search.winning_layouts(hillside()).size)
   }
 }
 

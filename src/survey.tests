@@ -1,7 +1,7 @@
 import random
-import ./all_layouts { serves, wins }
-import ./layouts
+import ./exhaustive_search { every_layout, serves, wins }
 import ./mountains
+import ./pruned_search
 import ./puzzle_file
 import ./random_mountains { tiny_mountain }
 
@@ -11,14 +11,14 @@ fn told(file: Str) -> List<Text> {
 }
 
 fn by_trying_all(puzzle: Puzzle) -> Survey {
-  every_layout = all_layouts.of(puzzle)
-  sizes = every_layout.filter(nets => wins(puzzle, nets)).map(nets => nets.size)
+  layouts = every_layout(puzzle)
+  sizes = layouts.filter(nets => wins(puzzle, nets)).map(nets => nets.size)
   if sizes.min() is some(fewest) {
     return :winnable(fewest, min(sizes.count(size => size == fewest), 101))
   }
 
   cisterns = List.filled_by(puzzle.cisterns.size, at => Size(at))
-  :unwinnable(cisterns.filter(at => not every_layout.any(nets => serves(puzzle, nets, at))))
+  :unwinnable(cisterns.filter(at => not layouts.any(nets => serves(puzzle, nets, at))))
 }
 
 test "a survey matches trying every layout" {
@@ -53,7 +53,7 @@ test "with too little effort, a survey gives up and never says anything else" {
 
 test "each of the game's mountains needs all its nets" {
   puzzle = mountains.all()[each(0..7)]
-  expect of(puzzle) == :winnable(puzzle.net_count, layouts.all_winning(puzzle).size)
+  expect of(puzzle) == :winnable(puzzle.net_count, pruned_search.winning_layouts(puzzle).size)
 }
 
 test "100 ways are counted, and more aren't" {

@@ -1,26 +1,22 @@
-// Finds every layout that wins a puzzle, so that tests can check what a mountain's story promises.
+// The tests' second search, for mountains that are too big to try every layout of. It skips those
+// that can't win, and checks the game's own search and what each mountain's story promises. So it
+// mustn't call anything of search.stet's or chart.stet's.
 import random
 import ./compass { Direction }
+import ./exhaustive_search { facings, name, open_ground, with_net }
 import ./harvest { Verdict, judge }
 import ./puzzle { Puzzle }
 import ./random_mountains { small_slope }
 import ./square { Square }
 import ./wind { Nets }
 
-// A net works from either side, so the other four points would only repeat these.
-const facings: [Direction; 4] = [:n, :ne, :w, :nw]
-
 // A net that could be hung, and what it would bring if it were the only one on the mountain.
 type Choice { square: Square, facing: Direction, alone: Frozen<Verdict> }
 
 fn Choice.brings(self, wind: Size, cistern: Size) -> Int { @alone.harvests[wind].filled[cistern] }
 
-fn open_ground(puzzle: Puzzle) -> List<Square> {
-  puzzle.terrain.squares().filter(square => puzzle.cistern_at(square) is none)
-}
-
 // Each winning layout comes once, including those with nets to spare or nets that do nothing.
-pub fn all_winning(puzzle: Puzzle) -> List<Nets> {
+pub fn winning_layouts(puzzle: Puzzle) -> List<Nets> {
   var choices = List<Choice>()
   for square in open_ground(puzzle) {
     for facing in facings {
@@ -42,8 +38,7 @@ fn winning_from(puzzle: Puzzle, nets: Nets, choices: [Choice]) -> List<Nets> {
   var untried = copy choices
   for next in next_nets(puzzle, verdict, choices, nets_left) {
     untried.retain(other => other.square != next.square or other.facing != next.facing)
-    var more = copy nets
-    more[next.square] = next.facing
+    more = with_net(nets, next.square, next.facing)
     found.append(winning_from(puzzle, more, untried.filter(other => other.square != next.square)))
   }
 
@@ -71,32 +66,12 @@ fn next_nets(puzzle: Puzzle, verdict: Verdict, choices: [Choice], nets_left: Int
   if nets_needed > nets_left { [] } else { fewest }
 }
 
-// Judges every layout that there is, which is only quick enough on a tiny map.
-fn winning_by_trying_all(puzzle: Puzzle) -> List<Nets> {
-  var layouts: List<Nets> = [Map()]
-  for square in open_ground(puzzle) {
-    for nets in layouts.filter(nets => nets.size < puzzle.net_count) {
-      for facing in facings {
-        var more = copy nets
-        more[square] = facing
-        layouts.push(more)
-      }
-    }
-  }
-
-  layouts.filter(nets => judge(puzzle, nets).is_win)
-}
-
-fn in_order(layouts: [Nets]) -> List<List<Text>> {
-  layouts.map(nets => nets.map((square, facing) => square.name() + facing.label).sorted()).sorted()
-}
-
 test "the search finds just the layouts that trying them all does" {
   var rng = random.new(1), winnable = 0
   for _ in 0..40 {
     puzzle = small_slope(edit rng)
-    expected = winning_by_trying_all(puzzle)
-    expect in_order(all_winning(puzzle)) == in_order(expected)
+    expected = exhaustive_search.winning_layouts(puzzle)
+    expect winning_layouts(puzzle).map(name).sorted() == expected.map(name).sorted()
     if not expected.is_empty() { winnable += 1 }
   }
 

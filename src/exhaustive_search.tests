@@ -1,11 +1,13 @@
-// Every layout of a tiny mountain, judged by the slow model. It calls nothing of the search's.
+// Tries every layout, and judges each by the slow model, which is only quick enough on a tiny map.
+// It calls nothing of the searches that it checks.
 import ./compass { Direction }
 import ./puzzle { Puzzle }
 import ./slow_model { Model, ModelWind }
 import ./square { Square }
 import ./wind { Nets }
 
-// In the order that hints prefer them.
+// In the order that hints prefer them. A net works from either side, so the other four points would
+// only repeat these.
 pub const facings: [Direction; 4] = [:n, :ne, :w, :nw]
 
 // By rows from north to south, and then from west to east.
@@ -18,7 +20,7 @@ pub fn open_ground(puzzle: Puzzle) -> List<Square> {
   ground.filter(square => puzzle.cisterns.all(cistern => cistern.square != square))
 }
 
-pub fn of(puzzle: Puzzle) -> List<Nets> {
+pub fn every_layout(puzzle: Puzzle) -> List<Nets> {
   var layouts: List<Nets> = [Map()]
   for square in open_ground(puzzle) {
     for nets in layouts.filter(nets => nets.size < puzzle.net_count) {
@@ -47,6 +49,10 @@ pub fn wins(puzzle: Puzzle, nets: Nets) -> Bool {
   }
 
   true
+}
+
+pub fn winning_layouts(puzzle: Puzzle) -> List<Nets> {
+  every_layout(puzzle).filter(nets => wins(puzzle, nets))
 }
 
 // The same for any two layouts that have the same nets, in whatever order they were hung.
