@@ -1,11 +1,6 @@
-import ./samples { at, hillside, nets_at }
+import ./samples { at, board_with, hillside, nets_at }
 
-fn full_board() -> Board {
-  var board = Board.new(hillside())
-  board.hang(at("a1"), :w)
-  board.hang(at("b1"), :n)
-  board
-}
+fn full_board() -> Board { board_with(hillside(), nets_at([("a1", :w), ("b1", :n)])) }
 
 test "a net needs open ground" {
   var board = Board.new(hillside())

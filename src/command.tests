@@ -1,5 +1,4 @@
-import ./samples { at, hillside }
-import ./terrain { Height }
+import ./samples { at, hillside, plateau }
 
 fn parsed(line: Str) -> Command { parse(line, hillside().terrain) }
 
@@ -43,8 +42,7 @@ test "a missing space is put back before any digits, and before nothing else" {
 }
 
 test "on a map that's wide enough, wind1 is a square" {
-  width = at("wind1").column + 1
-  terrain = Terrain { width, rows: [List.filled(width, Height(0))] }
+  terrain = plateau(at("wind1").column + 1, 1)
   expect parse("wind1", terrain) fails BadCommand { advice: "Write it like this: wind1 nw" }
   expect parse("wind2", terrain) fails BadCommand { advice: "Write it like this: wind 2" }
 }

@@ -1,8 +1,7 @@
 import random
 import ./compass { Direction }
 import ./mountains
-import ./samples { at, blame_in, hillside, nets_at }
-import ./terrain { Height, Terrain }
+import ./samples { at, blame_in, hillside, nets_at, plateau }
 import ./wind { Angle, Nets }
 
 fn after(lines: [Str]) -> Game {
@@ -172,11 +171,6 @@ test "whatever is typed, undo leads back to a bare mountain" (lines: List<(u8, u
   expect game.board().nets.is_empty()
 }
 
-fn plateau(width: Size, depth: Size) -> Puzzle {
-  rows = List.filled(depth, List.filled(width, Height(5)))
-  Puzzle { ..hillside(), terrain: Terrain { width, rows } }
-}
-
 // Each has the number of the column that it would name.
 const stems: List<(Text, Int)> = [
   ("a", 1),
@@ -196,7 +190,8 @@ test "a lone square is told to add a facing just if that wouldn't be refused as 
 ) {
   var rng = random.new(seed)
   sizes = List.filled_by(2, _ => ([3, 4, 26, 27][rng.below(4)], rng.between(3, 5)))
-  var game = Game.new(sizes.map(((width, depth)) => plateau(width, depth)))
+  puzzles = sizes.map(((width, depth)) => Puzzle { ..hillside(), terrain: plateau(width, depth) })
+  var game = Game.new(puzzles)
   for number, size in sizes {
     _ = game.respond("mountain {number + 1}")
     for (stem, column) in stems {

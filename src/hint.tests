@@ -3,16 +3,10 @@ import ./exhaustive_search { every_layout, facings, name, open_ground, wins, wit
 import ./effort { usual_effort }
 import ./mountains
 import ./random_mountains { tiny_mountain }
-import ./samples { at, hillside, nets_at }
+import ./samples { at, board_with, hillside, nets_at }
 import ./wind { Nets }
 
 const no_effort = Effort { left: 0 }
-
-fn board_with(puzzle: Puzzle, nets: Nets) -> Board {
-  var board = Board.new(puzzle)
-  for square, facing in nets { board.hang(square, facing) }
-  board
-}
 
 fn scattered(puzzle: Puzzle, start: [(u8, Direction)]) -> Board {
   var board = Board.new(puzzle)

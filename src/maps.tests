@@ -1,15 +1,10 @@
 import random
 import ./puzzle_file
 import ./random_mountains { crowded_mountain }
-import ./samples { at, hillside, piped_hillside }
+import ./samples { board_with, hillside, nets_at, piped_hillside }
 import ./slow_model { Model, point_of }
 
-fn two_nets() -> Board {
-  var board = Board.new(hillside())
-  board.hang(at("b1"), :nw)
-  board.hang(at("c1"), :w)
-  board
-}
+fn two_nets() -> Board { board_with(hillside(), nets_at([("b1", :nw), ("c1", :w)])) }
 
 test "the overview shows heights, nets, cisterns and where water runs" {
   expect overview(two_nets()).join("\n") == """
@@ -22,8 +17,7 @@ test "the overview shows heights, nets, cisterns and where water runs" {
 }
 
 test "a pipe is shown on the water map, even in a hollow or under a net" {
-  var board = Board.new(piped_hillside("d3", 0))
-  board.hang(at("d3"), :w)
+  board = board_with(piped_hillside("d3", 0), nets_at([("d3", :w)]))
   expect overview(board).join("\n") == """
     Heights and nets    Where water runs
        a  b  c  d          a  b  c  d
@@ -67,8 +61,7 @@ test "a wide mountain has its drawings one below the other" {
 
 test "a net is drawn across the way that it faces" {
   drawn = Direction.all.map(facing => {
-    var board = Board.new(hillside())
-    board.hang(at("a1"), facing)
+    board = board_with(hillside(), nets_at([("a1", facing)]))
     "{facing.label} {overview(board)[2].words().list()[1]}"
   })
 

@@ -2,23 +2,22 @@ import random
 import ./compass { Direction }
 import ./harvest { gather, judge }
 import ./random_mountains { crowded_mountain }
-import ./samples { at, blame_in, hillside, piped_hillside }
+import ./samples { at, blame_in, board_with, hillside, nets_at, piped_hillside }
 import ./slow_model { Model, ModelWind, Point, point_of }
 
-fn board_with(nets: [(Str, Direction)]) -> Board {
-  var board = Board.new(Puzzle { ..hillside(), net_count: 3 })
-  for (name, facing) in nets { board.hang(at(name), facing) }
-  board
+fn hillside_with(nets: [(Str, Direction)], net_count: Int = 3) -> Board {
+  board_with(Puzzle { ..hillside(), net_count }, nets_at(nets))
 }
 
 fn summary_of(nets: [(Str, Direction)]) -> Text {
-  board = board_with(nets)
+  board = hillside_with(nets)
   summary(board, judge(board.puzzle, board.nets)).join("\n")
 }
 
-fn detail_of(wind: Size, nets: [(Str, Direction)]) -> List<Text> {
-  board = board_with(nets)
-  wind_detail(board, board.puzzle.winds[wind], judge(board.puzzle, board.nets).harvests[wind])
+// The wind needn't be one of the hillside's own.
+fn detail_in(wind: Wind, nets: [(Str, Direction)]) -> List<Text> {
+  board = hillside_with(nets, net_count: nets.size)
+  wind_detail(board, wind, gather(board.puzzle, wind, board.nets))
 }
 
 test "the summary has each wind's yield, and names the net that starves another" {
@@ -55,11 +54,7 @@ test "a cistern that's one drop short is starved, in each wind that it's short" 
   var puzzle = Puzzle { ..hillside(), net_count: 4 }
   puzzle.cisterns[1].share = 25
   puzzle.winds = [puzzle.winds[0], puzzle.winds[0], Wind { from: :s, drops: 50, low: 6, high: 6 }]
-  var board = Board.new(puzzle)
-  for name in ["d2", "c1", "b2", "b1"] {
-    board.hang(at(name), if name == "d2" { :w } else { :nw })
-  }
-
+  board = board_with(puzzle, nets_at([("d2", :w), ("c1", :nw), ("b2", :nw), ("b1", :nw)]))
   expect summary(board, judge(puzzle, board.nets)).join("\n") == """
     Wind                            1     2     3
       blows from                    W     W     S
@@ -91,12 +86,6 @@ test "the summary counts the nets that are left" {
     .ends_with("! Well goes short in wind 2.\nYou have 1 net left to hang.")
 }
 
-// The detail of a wind that isn't one of the hillside's own.
-fn detail_in(wind: Wind, nets: [(Str, Direction)]) -> List<Text> {
-  board = board_with(nets)
-  wind_detail(board, wind, gather(board.puzzle, wind, board.nets))
-}
-
 test "a net that the mist misses is said to stand above it or below it" {
   wind = Wind { from: :w, drops: 100, low: 6, high: 7 }
   expect detail_in(wind, [("a1", :w), ("b1", :w), ("a2", :w)]) == [
@@ -120,13 +109,8 @@ test "one wind's detail follows a thin mist to its last drop, and names the robb
 }
 
 test "a joint robbery names a net that would take over from another, but not one that's edge-on" {
-  var board = Board.new(Puzzle { ..hillside(), net_count: 4 })
-  for name in ["a1", "b1", "c1", "d1"] {
-    board.hang(at(name), if name == "b1" { :n } else { :w })
-  }
-
   wind = Wind { from: :w, drops: 2, low: 0, high: 9 }
-  expect wind_detail(board, wind, gather(board.puzzle, wind, board.nets)) == [
+  expect detail_in(wind, [("a1", :w), ("b1", :n), ("c1", :w), ("d1", :w)]) == [
     "a1 meets 2 drops head-on, and catches 1: a1 > a2 > a3, Well.",
     "b1 meets 1 drop edge-on, and catches none.",
     "c1 meets 1 drop head-on, and catches none.",
@@ -138,7 +122,7 @@ test "a joint robbery names a net that would take over from another, but not one
 }
 
 test "one wind's detail explains each net's catch" {
-  expect detail_of(1, [("a2", :n), ("b1", :w), ("c1", :nw)]) == [
+  expect detail_in(hillside().winds[1], [("a2", :n), ("b1", :w), ("c1", :nw)]) == [
     "a2 stands below the mist.",
     "b1 meets 100 drops edge-on, and catches none.",
     "c1 meets 100 drops at a slant, and catches 40: c1 > c2 > c3, Goats.",
@@ -157,9 +141,7 @@ test "a route ends at a pipe, and is only called piped if it does" {
 fn random_board(edit rng: random.Rng, has_pipes: Bool) -> Board {
   is_thin = rng.below(2) == 0
   (puzzle, nets) = crowded_mountain(edit rng, is_thin, has_pipes)
-  var board = Board.new(puzzle)
-  for square, facing in nets { board.hang(square, facing) }
-  board
+  board_with(puzzle, nets)
 }
 
 test "a net is shown as robbed just when it catches less than it would alone" (seed: u32) {
@@ -194,8 +176,7 @@ test "each star has one line of blame, for what the screen would show if the net
     puzzle = board.puzzle
     lines = summary(board, judge(puzzle, board.nets))
     for net, facing in board.nets {
-      var alone = Board.new(puzzle)
-      alone.hang(net, facing)
+      alone = board_with(puzzle, Map.of_pairs([(net, facing)]))
       label = "  {net.name()} facing"
       cells_alone = cells_of(summary(alone, judge(puzzle, alone.nets)), label, puzzle)
       for number, cell in cells_of(lines, label, puzzle) {
@@ -221,8 +202,7 @@ test "each line of blame names a robber, and only nets that would catch somethin
 
     // With 2 drops, a net catches one head-on, and none at a slant.
     given = Wind { ..drawn.winds[0], drops: rng.between(1, 4) }
-    var board = Board.new(Puzzle { ..drawn, winds: [given] })
-    for square, facing in nets { board.hang(square, facing) }
+    board = board_with(Puzzle { ..drawn, winds: [given] }, nets)
     verdict = judge(board.puzzle, nets)
     model = Model.new(board.puzzle, nets)
     wind = ModelWind.new(given)

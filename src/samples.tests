@@ -1,8 +1,9 @@
 // Helpers for the tests of several modules.
+import ./board { Board }
 import ./compass { Direction }
 import ./puzzle { Cistern, Puzzle }
 import ./square { Square }
-import ./terrain { Terrain }
+import ./terrain { Height, Terrain }
 import ./wind { Nets, Wind }
 
 pub fn at(name: Str) -> Square { Square.parse(name) else panic("not a square") }
@@ -11,7 +12,18 @@ pub fn nets_at(nets: [(Str, Direction)]) -> Nets {
   Map.of(nets, ((name, facing)) => (at(name), facing))
 }
 
+// Hangs the nets in the order that they're given.
+pub fn board_with(puzzle: Puzzle, nets: Nets) -> Board {
+  var board = Board.new(puzzle)
+  for square, facing in nets { board.hang(square, facing) }
+  board
+}
+
 pub fn blame_in(screen: [Text]) -> List<Text> { screen.filter(line => line.starts_with("* ")) }
+
+pub fn plateau(width: Size, depth: Size) -> Terrain {
+  Terrain { width, rows: List.filled(depth, List.filled(width, Height(5))) }
+}
 
 // Columns a and b drain to the Well, and column c to the Goats. Column d ends in a hollow.
 pub fn hillside() -> Puzzle {

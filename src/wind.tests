@@ -1,8 +1,4 @@
-import ./samples { at, nets_at }
-
-fn plateau(width: Size, depth: Size) -> Terrain {
-  Terrain { width, rows: List.filled(depth, List.filled(width, Height(5))) }
-}
+import ./samples { at, nets_at, plateau }
 
 fn blow(from: Direction, nets: [(Str, Direction)], low: Height = 0, high: Height = 9) -> Gust {
   wind = Wind { from, drops: 100, low, high }
