@@ -2,64 +2,88 @@
 import server/scenarios { CommandResult, run_command }
 import ./samples { blame_in, hillside_file }
 
-fn with_game(scene: fn()) {
-  files = [("hill", hillside_file), ("typo", "nets 2\nwind W"), ("empty", "")]
-  scenarios.run(main, autostart: false, files: files.map(x => (x.0, x.1.bytes)), scene)
+// In place of a mountain's file, this plays the game's own seven.
+const no_file: Str? = none
+
+fn run(arguments: Str, files: [(Str, [u8])] = [], input: Str = "") -> CommandResult {
+  var played = CommandResult {}
+  scenarios.run(main, autostart: false, files: files, () => {
+    played = run_command(arguments, input: input)
+  })
+
+  played
+}
+
+fn sitting(file: Str?, input: Str = "") -> CommandResult {
+  text = file else return run("", input: input)
+  run("mine", [("mine", text.bytes)], input)
+}
+
+// The reply to each line of a sitting that ends well. A reply may have blank lines in it, so this
+// finds where each one ends by playing the sitting just that far.
+fn replies(file: Str?, input: Str) -> List<Text> {
+  var found = List<Text>(), typed = "", printed = sitting(file).stdout
+  for line in input.trim_suffix("\n").split('\n') {
+    typed += "{line}\n"
+    played = sitting(file, typed)
+    expect played.exit_code == 0 and played.stderr == "" and played.stdout.starts_with(printed)
+    found.push(played.stdout.trim_prefix(printed).trim_suffix("\n\n"))
+    printed = played.stdout
+  }
+
+  found
+}
+
+// The replies that don't draw the map.
+fn remarks(file: Str?, input: Str) -> List<Text> {
+  replies(file, input).filter(reply => not reply.contains("Heights and nets"))
+}
+
+fn last_blame(file: Str, input: Str) -> List<Text> {
+  reply = replies(file, input).last() else panic("nothing was typed")
+  blame_in(reply.lines().map(line => copy line))
 }
 
 test "a mountain from a file can be played to a win" with scenarios {
-  with_game(() => {
-    played = run_command("hill", input: "b1 nw\r\n\nc2 nw")
-    expect played.exit_code == 0 and played.stderr == ""
-    expect played.stdout.contains("== Mountain 1 of 1: Hillside ==\n")
-    expect played.stdout.ends_with("The village drinks!\n\n")
-  })
+  played = sitting(hillside_file, "b1 nw\r\n\nc2 nw")
+  expect played.exit_code == 0 and played.stderr == ""
+  expect played.stdout.contains("== Mountain 1 of 1: Hillside ==\n")
+  expect played.stdout.ends_with("The village drinks!\n\n")
 }
 
 test "with no file, the game begins on its first mountain" with scenarios {
-  with_game(() => {
-    played = run_command("", input: "b2 w\nd2 w\nmove d2 d3\n").stdout
-    expect played.contains("== Mountain 1 of 7: First Drops ==\n")
-    expect played.contains("* In wind 1, b2 starves d2 of 36 drops, and Goats is 36 short.\n")
-    expect played.ends_with("The village drinks!\nType next for the next mountain.\n\n")
-  })
+  played = sitting(no_file, "b2 w\nd2 w\nmove d2 d3\n").stdout
+  expect played.contains("== Mountain 1 of 7: First Drops ==\n")
+  expect played.contains("* In wind 1, b2 starves d2 of 36 drops, and Goats is 36 short.\n")
+  expect played.ends_with("The village drinks!\nType next for the next mountain.\n\n")
 }
 
 test "nothing after quit is played" with scenarios {
-  with_game(() => {
-    expect run_command("hill", input: "quit\nb1 nw\n") == run_command("hill")
-  })
+  expect sitting(hillside_file, "quit\nb1 nw\n") == sitting(hillside_file)
 }
 
 test "control characters aren't echoed to the terminal" with scenarios {
-  with_game(() => {
-    expect run_command("hill", input: "remove \u{1b}c\n").stdout
-      .ends_with("\u{fffd}c isn't a square, such as c2.\n\n")
-  })
+  expect sitting(hillside_file, "remove \u{1b}c\n").stdout
+    .ends_with("\u{fffd}c isn't a square, such as c2.\n\n")
 }
 
 test "a file that can't be played is refused" with scenarios {
-  with_game(() => {
-    expect run_command("typo") == CommandResult {
-      exit_code: 2,
-      stderr: "nets: typo:2: expected a line like: wind NW 100 heights 4 to 7\n",
-    }
+  files = [("typo", "nets 2\nwind W".bytes), ("empty", "".bytes)]
+  expect run("typo", files) == CommandResult {
+    exit_code: 2,
+    stderr: "nets: typo:2: expected a line like: wind NW 100 heights 4 to 7\n",
+  }
 
-    expect run_command("empty")
-      == CommandResult { exit_code: 2, stderr: "nets: empty: there's no row of heights\n" }
-    expect run_command("lost")
-      == CommandResult { exit_code: 2, stderr: "nets: \"lost\": no such file or folder\n" }
-  })
+  expect run("empty", files)
+    == CommandResult { exit_code: 2, stderr: "nets: empty: there's no row of heights\n" }
+  expect run("lost", files)
+    == CommandResult { exit_code: 2, stderr: "nets: \"lost\": no such file or folder\n" }
 }
 
 test "hints give a net's place, and then its facing" with scenarios {
-  with_game(() => {
-    played = run_command("", input: "hint\nb2 n\nhint\n").stdout
-    expect played.contains("\nYou're 2 changes from a win. Try a net at b2.\n")
-    expect played.ends_with(
-      "\nYou're 2 changes from a win. Try turning the net at b2 to face W.\n\n"
-    )
-  })
+  played = sitting(no_file, "hint\nb2 n\nhint\n").stdout
+  expect played.contains("\nYou're 2 changes from a win. Try a net at b2.\n")
+  expect played.ends_with("\nYou're 2 changes from a win. Try turning the net at b2 to face W.\n\n")
 }
 
 const ridge = """
@@ -72,44 +96,23 @@ const ridge = """
   nets 2
   """
 
-fn play_file(text: Str, input: Str = "") -> CommandResult {
-  scenarios.write_file("mine", text)
-  run_command("mine", input: input)
-}
-
 test "a repeated title or answer is refused at the second line" with scenarios {
-  with_game(() => {
-    expect play_file("title The Ridge\n{ridge}\ntitle The Ridge\n")
-      == CommandResult { exit_code: 2, stderr: "nets: mine:9: the title was already given\n" }
-    expect play_file("{ridge}\nanswer b1 N\nanswer c2 NW\nanswer B1 NW\n") == CommandResult {
-      exit_code: 2,
-      stderr: "nets: mine:10: the answer already has a net at b1\n",
-    }
-  })
+  expect sitting("title The Ridge\n{ridge}\ntitle The Ridge\n")
+    == CommandResult { exit_code: 2, stderr: "nets: mine:9: the title was already given\n" }
+  expect sitting("{ridge}\nanswer b1 N\nanswer c2 NW\nanswer B1 NW\n")
+    == CommandResult { exit_code: 2, stderr: "nets: mine:10: the answer already has a net at b1\n" }
 }
 
 test "each tab inside a title or a story is shown as one space" with scenarios {
-  with_game(() => {
-    file = "title The\tRidge\nstory Two cisterns\t\tshare\nstory\tone ridge.\t\n{ridge}"
-    played = play_file(file, "mountains\n").stdout
-    expect played.contains("== Mountain 1 of 1: The Ridge ==\nTwo cisterns  share\none ridge.\n\n")
-    expect played.ends_with("\n> 1. The Ridge\n\n")
-  })
+  file = "title The\tRidge\nstory Two cisterns\t\tshare\nstory\tone ridge.\t\n{ridge}"
+  played = sitting(file, "mountains\n").stdout
+  expect played.contains("== Mountain 1 of 1: The Ridge ==\nTwo cisterns  share\none ridge.\n\n")
+  expect played.ends_with("\n> 1. The Ridge\n\n")
 }
 
 test "other control characters in a title or a story don't reach the terminal" with scenarios {
-  with_game(() => {
-    expect play_file("title The\u{1b}Ridge\nstory Two\u{b}cisterns\u{c}share\n{ridge}").stdout
-      .contains(": The\u{fffd}Ridge ==\nTwo\u{fffd}cisterns\u{fffd}share\n")
-  })
-}
-
-// The lines of blame on the last screen of a sitting.
-fn last_blame(text: Str, input: Str) -> List<Text> {
-  played = play_file(text, input)
-  expect played.exit_code == 0 and played.stderr == ""
-  screen = played.stdout.split_text("Heights and nets").last() else panic("no screen")
-  blame_in(screen.lines().map(line => copy line))
+  expect sitting("title The\u{1b}Ridge\nstory Two\u{b}cisterns\u{c}share\n{ridge}").stdout
+    .contains(": The\u{fffd}Ridge ==\nTwo\u{fffd}cisterns\u{fffd}share\n")
 }
 
 test "two nets that fill one cistern are told so, unless it has enough" with scenarios {
@@ -120,15 +123,13 @@ test "two nets that fill one cistern are told so, unless it has enough" with sce
     wind E 200 heights 5 to 9
     nets 2
     """
-  with_game(() => {
-    expect last_blame(file, "b1 nw\nc1 nw\n") == [
-      "* In wind 1, b1 robs c1 of 16 drops, but both fill Well, which is 16 short.",
-      "* In wind 2, c1 robs b1 of 32 drops, but Well has enough.",
-    ]
+  expect last_blame(file, "b1 nw\nc1 nw\n") == [
+    "* In wind 1, b1 robs c1 of 16 drops, but both fill Well, which is 16 short.",
+    "* In wind 2, c1 robs b1 of 32 drops, but Well has enough.",
+  ]
 
-    expect last_blame(file, "b1 nw\nc1 nw\nwind 1\n")
-      == ["* b1 robs c1 of 16 drops, but both fill Well, which is 16 short."]
-  })
+  expect last_blame(file, "b1 nw\nc1 nw\nwind 1\n")
+    == ["* b1 robs c1 of 16 drops, but both fill Well, which is 16 short."]
 }
 
 test "a net is starved if any robber that the line names fills another cistern" with scenarios {
@@ -139,29 +140,25 @@ test "a net is starved if any robber that the line names fills another cistern" 
     wind W 100 heights 4 to 9
     nets 3
     """
-  with_game(() => {
-    expect last_blame(file, "b1 w\nc1 w\nd1 w\n") == [
-      "* In wind 1, b1 starves c1 of 36 drops, and Goats is 7 short.",
-      "* In wind 1, b1 and c1 together starve d1 of 51 drops, and Goats is 7 short.",
-    ]
+  expect last_blame(file, "b1 w\nc1 w\nd1 w\n") == [
+    "* In wind 1, b1 starves c1 of 36 drops, and Goats is 7 short.",
+    "* In wind 1, b1 and c1 together starve d1 of 51 drops, and Goats is 7 short.",
+  ]
 
-    expect last_blame(file, "b1 w\nc1 w\nd1 w\nwind 1\n") == [
-      "* b1 starves c1 of 36 drops, and Goats is 7 short.",
-      "* b1 starves d1 of 15 drops, and Goats is 7 short.",
-      "* c1 robs d1 of 15 drops, but both fill Goats, which is 7 short.",
-    ]
-  })
+  expect last_blame(file, "b1 w\nc1 w\nd1 w\nwind 1\n") == [
+    "* b1 starves c1 of 36 drops, and Goats is 7 short.",
+    "* b1 starves d1 of 15 drops, and Goats is 7 short.",
+    "* c1 robs d1 of 15 drops, but both fill Goats, which is 7 short.",
+  ]
 }
 
 test "robbers that all fill the victim's cistern are named from upwind, without one that's edge-on"
     with scenarios {
   file = "1 5 6 7 8\ncistern Well a1 needs 100\nwind E 100 heights 5 to 9\nnets 4\n"
-  with_game(() => {
-    expect last_blame(file, "e1 e\nd1 n\nc1 e\nb1 e\n") == [
-      "* In wind 1, e1 and c1 together rob b1 of 51 drops, but all fill Well, which is 7 short.",
-      "* In wind 1, e1 robs c1 of 36 drops, but both fill Well, which is 7 short.",
-    ]
-  })
+  expect last_blame(file, "e1 e\nd1 n\nc1 e\nb1 e\n") == [
+    "* In wind 1, e1 and c1 together rob b1 of 51 drops, but all fill Well, which is 7 short.",
+    "* In wind 1, e1 robs c1 of 36 drops, but both fill Well, which is 7 short.",
+  ]
 }
 
 test "blame is in the table's order, and nets that fill no cistern share none" with scenarios {
@@ -173,14 +170,12 @@ test "blame is in the table's order, and nets that fill no cistern share none" w
     wind N 100 heights 4 to 9
     nets 4
     """
-  with_game(() => {
-    expect last_blame(file, "b2 nw\nc2 nw\nb1 nw\nc1 nw\n") == [
-      "* In wind 1, b1 robs c1 of 16 drops, but both fill Well, which is 26 short.",
-      "* In wind 1, b2 robs c2 of 16 drops, which would only soak away.",
-      "* In wind 2, b1 robs b2 of 16 drops, which would only soak away.",
-      "* In wind 2, c1 robs c2 of 16 drops, which would only soak away.",
-    ]
-  })
+  expect last_blame(file, "b2 nw\nc2 nw\nb1 nw\nc1 nw\n") == [
+    "* In wind 1, b1 robs c1 of 16 drops, but both fill Well, which is 26 short.",
+    "* In wind 1, b2 robs c2 of 16 drops, which would only soak away.",
+    "* In wind 2, b1 robs b2 of 16 drops, which would only soak away.",
+    "* In wind 2, c1 robs c2 of 16 drops, which would only soak away.",
+  ]
 }
 
 test "a net that would catch nothing alone isn't blamed" with scenarios {
@@ -192,10 +187,8 @@ test "a net that would catch nothing alone isn't blamed" with scenarios {
     nets 3
     """
   blame = "c1 robs d1 of 1 drop, but both fill Goats, which is 1 short."
-  with_game(() => {
-    expect last_blame(file, "b1 nw\nc1 w\nd1 w\n") == ["* In wind 1, {blame}"]
-    expect last_blame(file, "b1 nw\nc1 w\nd1 w\nwind 1\n") == ["* {blame}"]
-  })
+  expect last_blame(file, "b1 nw\nc1 w\nd1 w\n") == ["* In wind 1, {blame}"]
+  expect last_blame(file, "b1 nw\nc1 w\nd1 w\nwind 1\n") == ["* {blame}"]
 }
 
 // Alone, b1 would catch a drop in wind 2 and none in wind 1, and d1 would catch one in both.
@@ -209,86 +202,66 @@ test "a net is blamed in each wind where it could catch, even if it's robbed of 
     wind W 3 heights 6 to 9
     nets 4
     """
-  with_game(() => {
-    expect last_blame(file, "b1 nw\nc1 w\nd1 w\ne1 w\n") == [
-      "* In wind 1, c1 robs d1 of 1 drop, but both fill Goats, which is 1 short.",
-      "* In wind 1, c1 and d1 together rob e1 of 1 drop, but all fill Goats, which is 1 short.",
-      "* In wind 2, b1 and c1 together starve d1 of 1 drop, and Goats is 1 short.",
-      "* In wind 2, b1, c1 and d1 together starve e1 of 1 drop, and Goats is 1 short.",
-    ]
+  expect last_blame(file, "b1 nw\nc1 w\nd1 w\ne1 w\n") == [
+    "* In wind 1, c1 robs d1 of 1 drop, but both fill Goats, which is 1 short.",
+    "* In wind 1, c1 and d1 together rob e1 of 1 drop, but all fill Goats, which is 1 short.",
+    "* In wind 2, b1 and c1 together starve d1 of 1 drop, and Goats is 1 short.",
+    "* In wind 2, b1, c1 and d1 together starve e1 of 1 drop, and Goats is 1 short.",
+  ]
 
-    expect last_blame(file, "b1 nw\nc1 w\nd1 w\ne1 w\nwind 1\n") == [
-      "* c1 robs d1 of 1 drop, but both fill Goats, which is 1 short.",
-      "* c1 and d1 together rob e1 of 1 drop, but all fill Goats, which is 1 short.",
-    ]
-  })
-}
-
-// What was said to each survey and each hint of a sitting.
-fn advice(played: CommandResult) -> List<Text> {
-  expect played.exit_code == 0 and played.stderr == ""
-  replies = played.stdout.split_text("\n\n").map(reply => copy reply)
-  replies.filter(reply => ["This ", "You're ", "Try "].any(start => reply.starts_with(start)))
+  expect last_blame(file, "b1 nw\nc1 w\nd1 w\ne1 w\nwind 1\n") == [
+    "* c1 robs d1 of 1 drop, but both fill Goats, which is 1 short.",
+    "* c1 and d1 together rob e1 of 1 drop, but all fill Goats, which is 1 short.",
+  ]
 }
 
 test "a survey ignores the nets that are up" with scenarios {
-  with_game(() => {
-    input = "survey\nmountain 5\nsurvey\nmountain 7\na1 n\nb2 w\nc3 nw\nd4 ne\ne5 w\nf3 e\nsurvey\n"
-    expect advice(run_command("", input: input)) == [
-      "This mountain can be won with 2 nets and no fewer, in 1 way.",
-      "This mountain can be won with 4 nets and no fewer, in 8 ways.",
-      "This mountain can be won with 6 nets and no fewer, in 1 way.",
-    ]
-  })
+  input = "survey\nmountain 5\nsurvey\nmountain 7\na1 n\nb2 w\nc3 nw\nd4 ne\ne5 w\nf3 e\nsurvey\n"
+  expect remarks(no_file, input) == [
+    "This mountain can be won with 2 nets and no fewer, in 1 way.",
+    "This mountain can be won with 4 nets and no fewer, in 8 ways.",
+    "This mountain can be won with 6 nets and no fewer, in 1 way.",
+  ]
 }
 
 test "a hint leads to the nearest win, and not to the mountain's answer" with scenarios {
-  with_game(() => {
-    input = "mountain 5\ne1 ne\nd3 nw\ng2 ne\nf4 n\nhint\nf4 nw\nhint\n"
-    expect advice(run_command("", input: input)) == [
-      "You're 1 change from a win. Try turning the net at f4 to face NW.",
-      "This layout already wins.",
-    ]
+  input = "mountain 5\ne1 ne\nd3 nw\ng2 ne\nf4 n\nhint\nf4 nw\nhint\n"
+  expect remarks(no_file, input) == [
+    "You're 1 change from a win. Try turning the net at f4 to face NW.",
+    "This layout already wins.",
+  ]
 
-    file = "0 8 9\ncistern Well a1 needs 40\nwind W 100 heights 8 to 9\nnets 2\nanswer c1 W\n"
-    expect advice(play_file(file, "survey\nhint\nc1 n\nhint\n")) == [
-      "This mountain can be won with 1 net and no fewer, in 6 ways.",
-      "You're 1 change from a win. Try a net at b1.",
-      "You're 1 change from a win. Try turning the net at c1 to face NE.",
-    ]
-  })
+  file = "0 8 9\ncistern Well a1 needs 40\nwind W 100 heights 8 to 9\nnets 2\nanswer c1 W\n"
+  expect remarks(file, "survey\nhint\nc1 n\nhint\n") == [
+    "This mountain can be won with 1 net and no fewer, in 6 ways.",
+    "You're 1 change from a win. Try a net at b1.",
+    "You're 1 change from a win. Try turning the net at c1 to face NE.",
+  ]
 }
 
 test "a hint moves the first net that's out of place to the first square that wants one"
     with scenarios {
-  with_game(() => {
-    input = "mountain 7\na1 n\nb2 w\nc3 nw\nd4 ne\ne5 w\nf3 e\nhint\n"
-    expect advice(run_command("", input: input))
-      == ["You're 5 changes from a win. Try moving the net at a1 to e1."]
-  })
+  input = "mountain 7\na1 n\nb2 w\nc3 nw\nd4 ne\ne5 w\nf3 e\nhint\n"
+  expect remarks(no_file, input) == ["You're 5 changes from a win. Try moving the net at a1 to e1."]
 }
 
 test "a mountain with no answer has hints" with scenarios {
-  with_game(() => {
-    expect advice(play_file(ridge, "hint\nb1 w\nhint\nb1 nw\nhint\nc2 se\nhint\nsurvey\n")) == [
-      "You're 2 changes from a win. Try a net at b1.",
-      "You're 2 changes from a win. Try turning the net at b1 to face NE.",
-      "You're 1 change from a win. Try a net at c2.",
-      "This layout already wins.",
-      "This mountain can be won with 2 nets and no fewer, in 8 ways.",
-    ]
-  })
+  expect remarks(ridge, "hint\nb1 w\nhint\nb1 nw\nhint\nc2 se\nhint\nsurvey\n") == [
+    "You're 2 changes from a win. Try a net at b1.",
+    "You're 2 changes from a win. Try turning the net at b1 to face NE.",
+    "You're 1 change from a win. Try a net at c2.",
+    "This layout already wins.",
+    "This mountain can be won with 2 nets and no fewer, in 8 ways.",
+  ]
 }
 
 test "a spare net is taken down, or else moved before another is hung" with scenarios {
-  with_game(() => {
-    file = ridge.replace("nets 2", "nets 3")
-    expect advice(play_file(file, "survey\nb1 nw\nb2 w\nc2 ne\nhint\nundo\nhint\n")) == [
-      "This mountain can be won with 2 nets and no fewer, in 8 ways.",
-      "You're 1 change from a win. Try taking down the net at b2.",
-      "You're 1 change from a win. Try moving the net at b2 to c2.",
-    ]
-  })
+  file = ridge.replace("nets 2", "nets 3")
+  expect remarks(file, "survey\nb1 nw\nb2 w\nc2 ne\nhint\nundo\nhint\n") == [
+    "This mountain can be won with 2 nets and no fewer, in 8 ways.",
+    "You're 1 change from a win. Try taking down the net at b2.",
+    "You're 1 change from a win. Try moving the net at b2 to c2.",
+  ]
 }
 
 test "a survey says why a mountain can't be won, and a hint only that it can't" with scenarios {
@@ -308,12 +281,10 @@ test "a survey says why a mountain can't be won, and a hint only that it can't" 
     nets 3
     """
   lost = "This mountain can't be won with 3 nets."
-  with_game(() => {
-    expect advice(play_file(too_thirsty, "survey\nhint\n"))
-      == ["{lost}\nNo layout gives Goats its share in every wind.", lost]
-    expect advice(play_file(one_lane, "survey\nb1 w\nhint\n"))
-      == ["{lost}\nEach cistern can get its share, but not all at once.", lost]
-  })
+  expect remarks(too_thirsty, "survey\nhint\n")
+    == ["{lost}\nNo layout gives Goats its share in every wind.", lost]
+  expect remarks(one_lane, "survey\nb1 w\nhint\n")
+    == ["{lost}\nEach cistern can get its share, but not all at once.", lost]
 }
 
 test "with many ways to win, a hint turns a net before it hangs another" with scenarios {
@@ -326,12 +297,10 @@ test "with many ways to win, a hint turns a net before it hangs another" with sc
     wind W 100 heights 1 to 9
     nets 3
     """
-  with_game(() => {
-    expect advice(play_file(file, "survey\nd4 n\nhint\n")) == [
-      "This mountain can be won with 2 nets and no fewer, in more than 100 ways.",
-      "You're 2 changes from a win. Try turning the net at d4 to face NE.",
-    ]
-  })
+  expect remarks(file, "survey\nd4 n\nhint\n") == [
+    "This mountain can be won with 2 nets and no fewer, in more than 100 ways.",
+    "You're 2 changes from a win. Try turning the net at d4 to face NE.",
+  ]
 }
 
 // Without a pipe, c2 is a hollow.
@@ -347,34 +316,30 @@ const hollow = """
   """
 
 test "a pipe saves the catch that would soak into a hollow" with scenarios {
-  with_game(() => {
-    played = play_file("{hollow}\npipe c2 to Goats", "b2 w\nwind 1\na1 w\n").stdout
-    expect played.contains(
-      "\nb2 meets 100 drops head-on, and catches 60: b2 > c2, piped to Goats.\n"
-    )
-    expect played.trim_end().ends_with("""
-      Heights and nets     Where water runs
-         a  b  c  d  e        a  b  c  d  e
-      1  8| 9  8  7  6     1  w↓ g→ g↓ g→ g↓
-      2  7  8| 5  6  4     2  w↓ g→ g= g→ g↓
-      3  3  6  7  4  3     3  w↓ w← g→ g→ g↓
-      4  1W 4  5  3  2G    4  W  w← g→ g→ G
+  played = sitting("{hollow}\npipe c2 to Goats", "b2 w\nwind 1\na1 w\n").stdout
+  expect played.contains("\nb2 meets 100 drops head-on, and catches 60: b2 > c2, piped to Goats.\n")
+  expect played.trim_end().ends_with("""
+    Heights and nets     Where water runs
+       a  b  c  d  e        a  b  c  d  e
+    1  8| 9  8  7  6     1  w↓ g→ g↓ g→ g↓
+    2  7  8| 5  6  4     2  w↓ g→ g= g→ g↓
+    3  3  6  7  4  3     3  w↓ w← g→ g→ g↓
+    4  1W 4  5  3  2G    4  W  w← g→ g→ G
 
-      Wind                       1
-        blows from               W
-        mist at heights        8-9
-        drops in each lane     100
-      Came in                  400
-      Drifted away             280
-      Caught                   120
-        a1 facing W, to Well    60
-        b2 facing W, to Goats   60
-      Well needs 60             60
-      Goats needs 60            60
+    Wind                       1
+      blows from               W
+      mist at heights        8-9
+      drops in each lane     100
+    Came in                  400
+    Drifted away             280
+    Caught                   120
+      a1 facing W, to Well    60
+      b2 facing W, to Goats   60
+    Well needs 60             60
+    Goats needs 60            60
 
-      Every cistern gets its share in every wind. The village drinks!
-      """)
-  })
+    Every cistern gets its share in every wind. The village drinks!
+    """)
 }
 
 test "nets on two pipes to one cistern both fill it" with scenarios {
@@ -384,43 +349,37 @@ test "nets on two pipes to one cistern both fill it" with scenarios {
     .replace("8 to 9", "5 to 9")
     .replace("nets 2", "nets 3")
   blame = "a2 robs c2 of 36 drops, but both fill Goats, which is 16 short."
-  with_game(() => {
-    played = play_file(file, "c2 w\na2 w\nwind 1\n").stdout
-    expect played.contains("\n2  7| 8  5| 6  4     2  g= g→ g= g→ g↓\n")
-    expect played.contains("\n* In wind 1, {blame}\n")
-    expect played.trim_end().ends_with("""
-      a2 meets 100 drops head-on, and catches 60: a2, piped to Goats.
-      c2 meets 40 drops head-on, and catches 24: c2, piped to Goats.
-      * {blame}
-      84 caught + 316 drifted away = 400 that came in.
-      """)
-  })
+  played = sitting(file, "c2 w\na2 w\nwind 1\n").stdout
+  expect played.contains("\n2  7| 8  5| 6  4     2  g= g→ g= g→ g↓\n")
+  expect played.contains("\n* In wind 1, {blame}\n")
+  expect played.trim_end().ends_with("""
+    a2 meets 100 drops head-on, and catches 60: a2, piped to Goats.
+    c2 meets 40 drops head-on, and catches 24: c2, piped to Goats.
+    * {blame}
+    84 caught + 316 drifted away = 400 that came in.
+    """)
 }
 
 test "water takes the first pipe that it meets" with scenarios {
-  with_game(() => {
-    played = play_file("{hollow}\npipe c1 to Well\npipe c2 to Goats", "b1 w\nb2 w\nwind 1\n").stdout
-    expect played.contains("\n1  8  9| 8  7  6     1  w↓ w→ w= g→ g↓\n")
-    expect played.contains("The village drinks!")
-    expect played.trim_end().ends_with("""
-      b1 meets 100 drops head-on, and catches 60: b1 > c1, piped to Well.
-      b2 meets 100 drops head-on, and catches 60: b2 > c2, piped to Goats.
-      120 caught + 280 drifted away = 400 that came in.
-      """)
-  })
+  played = sitting("{hollow}\npipe c1 to Well\npipe c2 to Goats", "b1 w\nb2 w\nwind 1\n").stdout
+  expect played.contains("\n1  8  9| 8  7  6     1  w↓ w→ w= g→ g↓\n")
+  expect played.contains("The village drinks!")
+  expect played.trim_end().ends_with("""
+    b1 meets 100 drops head-on, and catches 60: b1 > c1, piped to Well.
+    b2 meets 100 drops head-on, and catches 60: b2 > c2, piped to Goats.
+    120 caught + 280 drifted away = 400 that came in.
+    """)
 }
 
 test "an answer, a survey and the hints count piped water" with scenarios {
   file = hollow.replace("needs 60", "needs 40")
     + "\nwind N 100 heights 7 to 8\nanswer a1 NW\nanswer b2 NW\npipe c2 to Goats"
-  with_game(() => {
-    expect advice(play_file(file, "survey\nhint\na1 nw\nhint\nb2 w\nhint\n")) == [
-      "This mountain can be won with 2 nets and no fewer, in 4 ways.",
-      "You're 2 changes from a win. Try a net at a1.",
-      "You're 1 change from a win. Try a net at b2.",
-      "You're 1 change from a win. Try turning the net at b2 to face NE.",
-    ]
-  })
+  expect remarks(file, "survey\nhint\na1 nw\nhint\nb2 w\nhint\n") == [
+    "This mountain can be won with 2 nets and no fewer, in 4 ways.",
+    "You're 2 changes from a win. Try a net at a1.",
+    "You're 1 change from a win. Try a net at b2.",
+    "You're 1 change from a win. Try turning the net at b2 to face NE.",
+  ]
 }
 
 test "a file with a pipe that can't be used is refused" with scenarios {
@@ -434,44 +393,31 @@ test "a file with a pipe that can't be used is refused" with scenarios {
       "mine: the pipe at c2 is lower than Inn, and water never runs uphill",
     ),
   )
-  with_game(() => {
-    expect play_file("{hollow}\n{lines}")
-      == CommandResult { exit_code: 2, stderr: "nets: {complaint}\n" }
-  })
-}
-
-// The last few replies of a sitting on the game's own mountains.
-fn last_replies(count: Size, input: Str) -> List<Text> {
-  played = run_command("", input: input)
-  expect played.exit_code == 0 and played.stderr == ""
-  played.stdout.trim_end().split_text("\n\n").last_items(count).map(reply => copy reply)
+  expect sitting("{hollow}\n{lines}")
+    == CommandResult { exit_code: 2, stderr: "nets: {complaint}\n" }
 }
 
 test "a command that lacks its space isn't taken for a square" with scenarios {
-  with_game(() => {
-    expect last_replies(8, "wind1\nMountain5\nWIND12\nwind0\nwind\nremoveB2\nfoo\nundo\n") == [
-      "Write it like this: wind 1",
-      "Write it like this: mountain 5",
-      "Write it like this: wind 12",
-      "Write it like this: wind 0",
-      "Write it like this: wind 1",
-      "removeb2 isn't a command or a square on this map. Type help to list the commands.",
-      "That isn't a command. Type help to list them.",
-      "There's nothing to undo.",
-    ]
-  })
+  expect replies(no_file, "wind1\nMountain5\nWIND12\nwind0\nwind\nremoveB2\nfoo\nundo\n") == [
+    "Write it like this: wind 1",
+    "Write it like this: mountain 5",
+    "Write it like this: wind 12",
+    "Write it like this: wind 0",
+    "Write it like this: wind 1",
+    "removeb2 isn't a command or a square on this map. Type help to list the commands.",
+    "That isn't a command. Type help to list them.",
+    "There's nothing to undo.",
+  ]
 }
 
 test "a square is only told to add a facing if it's on the current map" with scenarios {
-  with_game(() => {
-    input = "e4\ne5\nG2\ng2 nw\n"
-    expect last_replies(4, input) == [
-      "Write it like this: e4 nw",
-      "e5 isn't a command or a square on this map. Type help to list the commands.",
-      "g2 isn't a command or a square on this map. Type help to list the commands.",
-      "g2 is off the map.",
-    ]
+  input = "e4\ne5\nG2\ng2 nw\n"
+  expect replies(no_file, input) == [
+    "Write it like this: e4 nw",
+    "e5 isn't a command or a square on this map. Type help to list the commands.",
+    "g2 isn't a command or a square on this map. Type help to list the commands.",
+    "g2 is off the map.",
+  ]
 
-    expect last_replies(1, "{input}mountain 5\nG2\n") == ["Write it like this: g2 nw"]
-  })
+  expect replies(no_file, "{input}mountain 5\nG2\n").last() == "Write it like this: g2 nw"
 }
