@@ -1,6 +1,17 @@
-// These tests run the real main on a simulated machine.
+// These tests run the real main on a simulated machine. After the helpers, they're grouped by
+// subject: playing, slips, files, blame, surveys and hints, and pipes.
 import server/scenarios { CommandResult, run_command }
 import ./samples { blame_in, hillside_file }
+
+const ridge = """
+  4 8 7 3
+  2 7 8 1
+  cistern Well a2 needs 40
+  cistern Goats d2 needs 40
+  wind W 100 heights 7 to 9
+  wind N 100 heights 5 to 8
+  nets 2
+  """
 
 // In place of a mountain's file, this plays the game's own seven.
 const no_file: Str? = none
@@ -44,12 +55,7 @@ fn last_blame(file: Str, input: Str) -> List<Text> {
   blame_in(reply.lines().map(line => copy line))
 }
 
-test "a mountain from a file can be played to a win" with scenarios {
-  played = sitting(hillside_file, "b1 nw\r\n\nc2 nw")
-  expect played.exit_code == 0 and played.stderr == ""
-  expect played.stdout.contains("== Mountain 1 of 1: Hillside ==\n")
-  expect played.stdout.ends_with("The village drinks!\n\n")
-}
+// ---- Playing ----
 
 test "with no file, the game begins on its first mountain" with scenarios {
   played = sitting(no_file, "b2 w\nd2 w\nmove d2 d3\n").stdout
@@ -58,14 +64,50 @@ test "with no file, the game begins on its first mountain" with scenarios {
   expect played.ends_with("The village drinks!\nType next for the next mountain.\n\n")
 }
 
+test "a mountain from a file can be played to a win" with scenarios {
+  played = sitting(hillside_file, "b1 nw\r\n\nc2 nw")
+  expect played.exit_code == 0 and played.stderr == ""
+  expect played.stdout.contains("== Mountain 1 of 1: Hillside ==\n")
+  expect played.stdout.ends_with("The village drinks!\n\n")
+}
+
 test "nothing after quit is played" with scenarios {
   expect sitting(hillside_file, "quit\nb1 nw\n") == sitting(hillside_file)
+}
+
+// ---- Slips ----
+
+test "a command that lacks its space isn't taken for a square" with scenarios {
+  expect replies(no_file, "wind1\nMountain5\nWIND12\nwind0\nwind\nremoveB2\nfoo\nundo\n") == [
+    "Write it like this: wind 1",
+    "Write it like this: mountain 5",
+    "Write it like this: wind 12",
+    "Write it like this: wind 0",
+    "Write it like this: wind 1",
+    "removeb2 isn't a command or a square on this map. Type help to list the commands.",
+    "That isn't a command. Type help to list them.",
+    "There's nothing to undo.",
+  ]
+}
+
+test "a square is only told to add a facing if it's on the current map" with scenarios {
+  input = "e4\ne5\nG2\ng2 nw\n"
+  expect replies(no_file, input) == [
+    "Write it like this: e4 nw",
+    "e5 isn't a command or a square on this map. Type help to list the commands.",
+    "g2 isn't a command or a square on this map. Type help to list the commands.",
+    "g2 is off the map.",
+  ]
+
+  expect replies(no_file, "{input}mountain 5\nG2\n").last() == "Write it like this: g2 nw"
 }
 
 test "control characters aren't echoed to the terminal" with scenarios {
   expect sitting(hillside_file, "remove \u{1b}c\n").stdout
     .ends_with("\u{fffd}c isn't a square, such as c2.\n\n")
 }
+
+// ---- Files ----
 
 test "a file that can't be played is refused" with scenarios {
   files = [("typo", "nets 2\nwind W".bytes), ("empty", "".bytes)]
@@ -79,22 +121,6 @@ test "a file that can't be played is refused" with scenarios {
   expect run("lost", files)
     == CommandResult { exit_code: 2, stderr: "nets: \"lost\": no such file or folder\n" }
 }
-
-test "hints give a net's place, and then its facing" with scenarios {
-  played = sitting(no_file, "hint\nb2 n\nhint\n").stdout
-  expect played.contains("\nYou're 2 changes from a win. Try a net at b2.\n")
-  expect played.ends_with("\nYou're 2 changes from a win. Try turning the net at b2 to face W.\n\n")
-}
-
-const ridge = """
-  4 8 7 3
-  2 7 8 1
-  cistern Well a2 needs 40
-  cistern Goats d2 needs 40
-  wind W 100 heights 7 to 9
-  wind N 100 heights 5 to 8
-  nets 2
-  """
 
 test "a repeated title or answer is refused at the second line" with scenarios {
   expect sitting("title The Ridge\n{ridge}\ntitle The Ridge\n")
@@ -114,6 +140,8 @@ test "other control characters in a title or a story don't reach the terminal" w
   expect sitting("title The\u{1b}Ridge\nstory Two\u{b}cisterns\u{c}share\n{ridge}").stdout
     .contains(": The\u{fffd}Ridge ==\nTwo\u{fffd}cisterns\u{fffd}share\n")
 }
+
+// ---- Blame ----
 
 test "two nets that fill one cistern are told so, unless it has enough" with scenarios {
   file = """
@@ -215,52 +243,14 @@ test "a net is blamed in each wind where it could catch, even if it's robbed of 
   ]
 }
 
+// ---- Surveys and hints ----
+
 test "a survey ignores the nets that are up" with scenarios {
   input = "survey\nmountain 5\nsurvey\nmountain 7\na1 n\nb2 w\nc3 nw\nd4 ne\ne5 w\nf3 e\nsurvey\n"
   expect remarks(no_file, input) == [
     "This mountain can be won with 2 nets and no fewer, in 1 way.",
     "This mountain can be won with 4 nets and no fewer, in 8 ways.",
     "This mountain can be won with 6 nets and no fewer, in 1 way.",
-  ]
-}
-
-test "a hint leads to the nearest win, and not to the mountain's answer" with scenarios {
-  input = "mountain 5\ne1 ne\nd3 nw\ng2 ne\nf4 n\nhint\nf4 nw\nhint\n"
-  expect remarks(no_file, input) == [
-    "You're 1 change from a win. Try turning the net at f4 to face NW.",
-    "This layout already wins.",
-  ]
-
-  file = "0 8 9\ncistern Well a1 needs 40\nwind W 100 heights 8 to 9\nnets 2\nanswer c1 W\n"
-  expect remarks(file, "survey\nhint\nc1 n\nhint\n") == [
-    "This mountain can be won with 1 net and no fewer, in 6 ways.",
-    "You're 1 change from a win. Try a net at b1.",
-    "You're 1 change from a win. Try turning the net at c1 to face NE.",
-  ]
-}
-
-test "a hint moves the first net that's out of place to the first square that wants one"
-    with scenarios {
-  input = "mountain 7\na1 n\nb2 w\nc3 nw\nd4 ne\ne5 w\nf3 e\nhint\n"
-  expect remarks(no_file, input) == ["You're 5 changes from a win. Try moving the net at a1 to e1."]
-}
-
-test "a mountain with no answer has hints" with scenarios {
-  expect remarks(ridge, "hint\nb1 w\nhint\nb1 nw\nhint\nc2 se\nhint\nsurvey\n") == [
-    "You're 2 changes from a win. Try a net at b1.",
-    "You're 2 changes from a win. Try turning the net at b1 to face NE.",
-    "You're 1 change from a win. Try a net at c2.",
-    "This layout already wins.",
-    "This mountain can be won with 2 nets and no fewer, in 8 ways.",
-  ]
-}
-
-test "a spare net is taken down, or else moved before another is hung" with scenarios {
-  file = ridge.replace("nets 2", "nets 3")
-  expect remarks(file, "survey\nb1 nw\nb2 w\nc2 ne\nhint\nundo\nhint\n") == [
-    "This mountain can be won with 2 nets and no fewer, in 8 ways.",
-    "You're 1 change from a win. Try taking down the net at b2.",
-    "You're 1 change from a win. Try moving the net at b2 to c2.",
   ]
 }
 
@@ -287,6 +277,52 @@ test "a survey says why a mountain can't be won, and a hint only that it can't" 
     == ["{lost}\nEach cistern can get its share, but not all at once.", lost]
 }
 
+test "hints give a net's place, and then its facing" with scenarios {
+  played = sitting(no_file, "hint\nb2 n\nhint\n").stdout
+  expect played.contains("\nYou're 2 changes from a win. Try a net at b2.\n")
+  expect played.ends_with("\nYou're 2 changes from a win. Try turning the net at b2 to face W.\n\n")
+}
+
+test "a mountain with no answer has hints" with scenarios {
+  expect remarks(ridge, "hint\nb1 w\nhint\nb1 nw\nhint\nc2 se\nhint\nsurvey\n") == [
+    "You're 2 changes from a win. Try a net at b1.",
+    "You're 2 changes from a win. Try turning the net at b1 to face NE.",
+    "You're 1 change from a win. Try a net at c2.",
+    "This layout already wins.",
+    "This mountain can be won with 2 nets and no fewer, in 8 ways.",
+  ]
+}
+
+test "a hint leads to the nearest win, and not to the mountain's answer" with scenarios {
+  input = "mountain 5\ne1 ne\nd3 nw\ng2 ne\nf4 n\nhint\nf4 nw\nhint\n"
+  expect remarks(no_file, input) == [
+    "You're 1 change from a win. Try turning the net at f4 to face NW.",
+    "This layout already wins.",
+  ]
+
+  file = "0 8 9\ncistern Well a1 needs 40\nwind W 100 heights 8 to 9\nnets 2\nanswer c1 W\n"
+  expect remarks(file, "survey\nhint\nc1 n\nhint\n") == [
+    "This mountain can be won with 1 net and no fewer, in 6 ways.",
+    "You're 1 change from a win. Try a net at b1.",
+    "You're 1 change from a win. Try turning the net at c1 to face NE.",
+  ]
+}
+
+test "a hint moves the first net that's out of place to the first square that wants one"
+    with scenarios {
+  input = "mountain 7\na1 n\nb2 w\nc3 nw\nd4 ne\ne5 w\nf3 e\nhint\n"
+  expect remarks(no_file, input) == ["You're 5 changes from a win. Try moving the net at a1 to e1."]
+}
+
+test "a spare net is taken down, or else moved before another is hung" with scenarios {
+  file = ridge.replace("nets 2", "nets 3")
+  expect remarks(file, "survey\nb1 nw\nb2 w\nc2 ne\nhint\nundo\nhint\n") == [
+    "This mountain can be won with 2 nets and no fewer, in 8 ways.",
+    "You're 1 change from a win. Try taking down the net at b2.",
+    "You're 1 change from a win. Try moving the net at b2 to c2.",
+  ]
+}
+
 test "with many ways to win, a hint turns a net before it hangs another" with scenarios {
   file = """
     0 1 2 3
@@ -302,6 +338,8 @@ test "with many ways to win, a hint turns a net before it hangs another" with sc
     "You're 2 changes from a win. Try turning the net at d4 to face NE.",
   ]
 }
+
+// ---- Pipes ----
 
 // Without a pipe, c2 is a hollow.
 const hollow = """
@@ -395,29 +433,4 @@ test "a file with a pipe that can't be used is refused" with scenarios {
   )
   expect sitting("{hollow}\n{lines}")
     == CommandResult { exit_code: 2, stderr: "nets: {complaint}\n" }
-}
-
-test "a command that lacks its space isn't taken for a square" with scenarios {
-  expect replies(no_file, "wind1\nMountain5\nWIND12\nwind0\nwind\nremoveB2\nfoo\nundo\n") == [
-    "Write it like this: wind 1",
-    "Write it like this: mountain 5",
-    "Write it like this: wind 12",
-    "Write it like this: wind 0",
-    "Write it like this: wind 1",
-    "removeb2 isn't a command or a square on this map. Type help to list the commands.",
-    "That isn't a command. Type help to list them.",
-    "There's nothing to undo.",
-  ]
-}
-
-test "a square is only told to add a facing if it's on the current map" with scenarios {
-  input = "e4\ne5\nG2\ng2 nw\n"
-  expect replies(no_file, input) == [
-    "Write it like this: e4 nw",
-    "e5 isn't a command or a square on this map. Type help to list the commands.",
-    "g2 isn't a command or a square on this map. Type help to list the commands.",
-    "g2 is off the map.",
-  ]
-
-  expect replies(no_file, "{input}mountain 5\nG2\n").last() == "Write it like this: g2 nw"
 }
