@@ -75,7 +75,93 @@ test "nothing after quit is played" with scenarios {
   expect sitting(hillside_file, "quit\nb1 nw\n") == sitting(hillside_file)
 }
 
+test "commands may be spelled and spaced in several ways" with scenarios {
+  loose = "HANG B1 West\r\n\r\nturn b1 south-east\r\n  c1\tn \r\nmove c1 c2 ne\r\nmap\r\n"
+  plain = "b1 w\nb1 se\nc1 n\nmove c1 c2 ne\nlook\nmountains\nnext\n"
+  expect sitting(ridge.replace("\n", "\r\n"), "{loose}mountains\r\nnext\r\nquit\r\nlook\r\n")
+    == sitting(ridge, plain)
+  expect remarks(ridge, plain) == ["> 1. Untitled (won)", "There's no mountain after this one."]
+}
+
+test "undo brings back the screen from before each real change" with scenarios {
+  said = replies(ridge, "clear\nundo\nb1 nw\nc1 w\nc1 w\nremove b1\nclear\nundo\nundo\nundo\n")
+  (bare, only_b1, both, only_c1) = (said[0], said[2], said[3], said[5])
+  expect both.contains("\n* In wind 1, b1 starves c1 of 24 drops, and Goats is 4 short.\n")
+  expect only_c1.contains("\n  c1 facing W, to Goats   60     0\n")
+  expect said[1] == "There's nothing to undo."
+  expect said[4..] == [both, only_c1, bare, only_c1, both, only_b1]
+}
+
+test "a mountain is only won while its layout wins" with scenarios {
+  input = "b2 w\nd3 w\nnext\nundo\nmountains\nmountain 8\nmountain 1\nundo\nmountains\n"
+  said = replies(no_file, input)
+  expect said[2].starts_with("== Mountain 2 of 7: The Norther ==\n")
+  expect said[3] == "There's nothing to undo."
+  expect said[4].starts_with("  1. First Drops (won)\n> 2. The Norther\n")
+  expect said[5] == "There's no mountain 8. Type mountains to list them."
+  expect said[6].ends_with(said[1]) and said[7] == said[0]
+  expect said[8].starts_with("> 1. First Drops\n  2. The Norther\n")
+}
+
+test "the last mountain may be won first" with scenarios {
+  said = replies(no_file, "mountain 7\nf3 w\nd5 n\nf5 w\nc2 ne\nf4 ne\ne1 n\nnext\nmountains\n")
+  expect said[6].ends_with("""
+    * In wind 3, d5 robs f3 of 16 drops, but Kitchen has enough.
+    Every cistern gets its share in every wind. The village drinks!
+    Mountain 1 is still dry. Type mountain 1 to go there.
+    """)
+  expect said[7] == "There's no mountain after this one."
+  expect said[8].ends_with("  6. The Turning Wind\n> 7. The Whole Village (won)")
+}
+
+test "a wide mountain is played with its drawings one below the other" with scenarios {
+  file = """
+    0 1 2 3 4 5 6 7 8 9 8 5 3 1
+    cistern Well a1 needs 60
+    cistern Goats n1 needs 60
+    wind N 100 heights 8 to 9
+    nets 2
+    """
+  said = replies(file, "j1 n\nh1 n\nwind 1\nmove h1 i1\n")
+  expect said[2] == """
+    Wind 1 blows from the N, with mist at heights 8 to 9.
+
+    Heights and nets
+       a  b  c  d  e  f  g  h  i  j  k  l  m  n
+    1  0W 1  2  3  4  5  6  7- 8  9- 8  5  3  1G
+
+    Drops in the mist ↓
+           a    b    c    d    e    f    g    h    i    j    k    l    m    n
+      1    ·W   ·    ·    ·    ·    ·    ·    ·- 100  100- 100    ·    ·    ·G
+
+    h1 stands below the mist.
+    j1 meets 100 drops head-on, and catches 60: j1 > k1 > l1 > m1 > n1, Goats.
+    60 caught + 1340 drifted away = 1400 that came in.
+    """
+  expect said[3].contains("\n\nWhere water runs\n") and said[3].ends_with("The village drinks!")
+}
+
 // ---- Slips ----
+
+test "a line that's refused says why, and leaves nothing to undo" with scenarios {
+  refused = [
+    ("c2 nw", "There are no nets left to hang."),
+    ("a2 w", "A net can't stand on the cistern at a2."),
+    ("move b1 c1", "There's already a net at c1."),
+    ("move b1 e1", "e1 is off the map."),
+    ("move b2 e1", "There's no net at b2."),
+    ("remove d1", "There's no net at d1."),
+    ("move b1", "Write it like this: move c2 d3"),
+    ("remove 1b", "1b isn't a square, such as c2."),
+    ("b1 up", "A net faces N, NE, E, SE, S, SW, W or NW."),
+    ("wind 3", "There's no wind 3. This mountain has 2 winds."),
+  ]
+
+  input = "b1 nw\nc1 w\n{refused.map(((line, _)) => line).join("\n")}\nundo\n"
+  said = replies(ridge, input)
+  expect said[2..said.size - 1] == refused.map(((_, reason)) => copy reason)
+  expect said.last() == said.first()
+}
 
 test "a command that lacks its space isn't taken for a square" with scenarios {
   expect replies(no_file, "wind1\nMountain5\nWIND12\nwind0\nwind\nremoveB2\nfoo\nundo\n") == [
@@ -120,6 +206,16 @@ test "a file that can't be played is refused" with scenarios {
     == CommandResult { exit_code: 2, stderr: "nets: empty: there's no row of heights\n" }
   expect run("lost", files)
     == CommandResult { exit_code: 2, stderr: "nets: \"lost\": no such file or folder\n" }
+}
+
+test "a short row is refused at its line, and an answer that loses at none" with scenarios {
+  expect sitting(ridge.replace("2 7 8 1", "2 7 8")) == CommandResult {
+    exit_code: 2,
+    stderr: "nets: mine:2: this row has 3 heights, but the first has 4\n",
+  }
+
+  expect sitting("{ridge}\nanswer b1 NW\nanswer c1 NW\n")
+    == CommandResult { exit_code: 2, stderr: "nets: mine: the answer doesn't win\n" }
 }
 
 test "a repeated title or answer is refused at the second line" with scenarios {
