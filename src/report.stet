@@ -45,7 +45,7 @@ pub fn wind_detail(board: Board, wind: Wind, harvest: Harvest) -> List<Text> {
       if crossing.caught == 0 {
         "{meeting}, and catches none."
       } else {
-        "{meeting}, and catches {crossing.caught}: {route(board.puzzle, square)}."
+        "{meeting}, and catches {crossing.caught}: {describe_course(board.puzzle, square)}."
       }
     )
   }
@@ -123,7 +123,7 @@ fn destination(puzzle: Puzzle, outlet: Size?) -> Text {
   puzzle.cisterns[cistern].name
 }
 
-fn route(puzzle: Puzzle, from: Square) -> Text {
+fn describe_course(puzzle: Puzzle, from: Square) -> Text {
   course = puzzle.course(from)
   way = course.squares.map(square => square.name()).join(" > ")
   is_piped = course.squares.last() is some(end) and puzzle.pipes.has(end)

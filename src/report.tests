@@ -130,12 +130,12 @@ test "one wind's detail explains each net's catch" {
   ]
 }
 
-test "a route ends at a pipe, and is only called piped if it does" {
+test "a course ends at a pipe, and is only called piped if it does" {
   puzzle = piped_hillside("b2", 0)
-  expect route(puzzle, at("b1")) == "b1 > b2, piped to Well"
-  expect route(puzzle, at("b2")) == "b2, piped to Well"
-  expect route(puzzle, at("b3")) == "b3 > a3, Well"
-  expect route(puzzle, at("d2")) == "d2 > d3, no cistern"
+  expect describe_course(puzzle, at("b1")) == "b1 > b2, piped to Well"
+  expect describe_course(puzzle, at("b2")) == "b2, piped to Well"
+  expect describe_course(puzzle, at("b3")) == "b3 > a3, Well"
+  expect describe_course(puzzle, at("d2")) == "d2 > d3, no cistern"
 }
 
 fn random_board(edit rng: random.Rng, has_pipes: Bool) -> Board {
