@@ -17,6 +17,12 @@ pub data Net { spot: Size, facing: Facing }
 
 pub Net is Ordered
 
+pub fn Net.new(spot: Size, direction: Direction) -> Net {
+  facing = facings.find_where(facing => facing == direction or facing == direction.opposite())
+    else panic("each point is a facing, or is opposite one")
+  Net { spot, facing }
+}
+
 pub fn Net.direction(self) -> Direction { facings[@facing] }
 
 pub fn each_facing_at(spot: Size) -> List<Net> {
@@ -111,13 +117,7 @@ pub fn Chart.square(self, spot: Size) -> Square {
 
 // The player's nets, in order.
 pub fn Chart.layout(self, nets: Nets) -> List<Net> {
-  nets
-    .map((square, direction) => Net {
-      spot: square.row * @width + square.column,
-      facing: facings.find_where(facing => facing == direction or facing == direction.opposite())
-        else panic("each point is a facing, or is opposite one"),
-    })
-    .sorted()
+  nets.map((square, direction) => Net.new(square.row * @width + square.column, direction)).sorted()
 }
 
 // Measures one layout after another, and keeps its lists between them to save allocating.

@@ -1,23 +1,20 @@
 // Nudges the player one step toward the nearest win.
 import ./board { Board }
-import ./compass { Direction }
 import ./effort { Effort, TooBig }
 import ./harvest
 import ./nearest
 import ./puzzle { Puzzle }
+import ./route { Step }
 import ./search
 import ./square { Square }
 import ./survey
-
-// A step gives away a net's place before its facing, to leave the player something to work out.
-pub type Step = hang(Square) | carry(Square, Square) | turn(Square, Direction) | take_down(Square)
 
 // The last two are for a mountain that's too big to work out.
 pub type Hint =
   | already_won
   | unwinnable
-  | toward_nearest(changes: Int, Step)
-  | toward_answer(Step)
+  | toward_nearest(changes: Int, Step<Square>)
+  | toward_answer(Step<Square>)
   | no_answer
 
 pub fn next(board: Board) -> Hint { with_effort(board, Effort.allowed_for(board.puzzle)) }
@@ -30,15 +27,8 @@ fn with_effort(board: Board, allowed: Effort) -> Hint {
 fn work_out(board: Board, allowed: Effort) -> Hint {
   var effort = allowed
   chart = search.chart_of(board.puzzle, edit effort)
-  route = nearest.find(chart, chart.layout(board.nets), effort) else return :unwinnable
-  step: Step = match route.first {
-    :take_down(spot) => :take_down(chart.square(spot))
-    :turn(net) => :turn(chart.square(net.spot), net.direction())
-    :carry(from, to) => :carry(chart.square(from), chart.square(to))
-    :hang(spot) => :hang(chart.square(spot))
-  }
-
-  :toward_nearest(route.changes, step)
+  found = nearest.find(chart, chart.layout(board.nets), effort) else return :unwinnable
+  :toward_nearest(found.changes, found.first.map(spot => chart.square(spot)))
 }
 
 // Of the nets that are on none of the answer's squares, this is the northernmost, and then the
@@ -95,9 +85,9 @@ pub fn Hint.lines(self, puzzle: Puzzle) -> List<Text> {
     :already_won => ["This layout already wins."]
     :unwinnable => [survey.cannot_be_won(puzzle)]
     :toward_nearest(changes, step) => [
-      "You're {changes.with_noun("change")} from a win. {step.message()}",
+      "You're {changes.with_noun("change")} from a win. {suggestion(step)}",
     ]
-    :toward_answer(step) => [step.message()]
+    :toward_answer(step) => [suggestion(step)]
     :no_answer => [
       "This mountain is too big to work out a hint from this layout, and it came with no answer.",
       "Hints may start once you get nearer to a win.",
@@ -105,11 +95,11 @@ pub fn Hint.lines(self, puzzle: Puzzle) -> List<Text> {
   }
 }
 
-fn Step.message(self) -> Text {
-  match self {
-    :hang(square) => "Try a net at {square.name()}."
-    :carry(from, to) => "Try moving the net at {from.name()} to {to.name()}."
-    :turn(square, facing) => "Try turning the net at {square.name()} to face {facing.label}."
+fn suggestion(step: Step<Square>) -> Text {
+  match step {
     :take_down(square) => "Try taking down the net at {square.name()}."
+    :turn(square, facing) => "Try turning the net at {square.name()} to face {facing.label}."
+    :carry(from, to) => "Try moving the net at {from.name()} to {to.name()}."
+    :hang(square) => "Try a net at {square.name()}."
   }
 }

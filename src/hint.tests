@@ -1,4 +1,5 @@
 import random
+import ./compass { Direction }
 import ./exhaustive_search { every_layout, facings, name, open_ground, wins, with_net }
 import ./effort { usual_effort }
 import ./mountains
@@ -19,7 +20,7 @@ fn scattered(puzzle: Puzzle, start: [(u8, Direction)]) -> Board {
   board
 }
 
-fn follow(edit board: Board, step: Step, guess: Direction) {
+fn follow(edit board: Board, step: Step<Square>, guess: Direction) {
   match step {
     :hang(square) => board.hang(square, guess)
     :carry(from, to) => board.carry(from, to, guess)
@@ -77,10 +78,10 @@ fn without(take nets: Nets, square: Square) -> Nets {
 }
 
 // Each change that can be made, in the order that hints prefer, with the layout that it leads to.
-fn changes_to(puzzle: Puzzle, nets: Nets) -> List<(Step, Nets)> {
+fn changes_to(puzzle: Puzzle, nets: Nets) -> List<(Step<Square>, Nets)> {
   hung = open_ground(puzzle).filter(square => nets.has(square))
   free = open_ground(puzzle).filter(square => not nets.has(square))
-  var changes = List<(Step, Nets)>()
+  var changes = List<(Step<Square>, Nets)>()
   for square in hung { changes.push((:take_down(square), without(nets, square))) }
   for square in hung {
     for facing in facings {
@@ -136,7 +137,7 @@ fn by_trying_all(puzzle: Puzzle, distance_of: Map<Text, Int>, nets: Nets) -> Hin
 test "a hint matches trying every change, from any layout" {
   set_time_limit(120s)
   has_pipes = each(false, true)
-  var rng = random.new(each(1..=4)), steps = List<Step>()
+  var rng = random.new(each(1..=4)), steps = List<Step<Square>>()
   for _ in 0..30 {
     puzzle = tiny_mountain(edit rng, has_pipes)
     distance_of = distances(puzzle)

@@ -32,11 +32,11 @@ fn of_nearby_wins(chart: Chart, layout: [Net], allowed: Effort) -> Route? {
   var search = Search.new(chart, chart.shares), effort = allowed
   nearest = try widen(chart, edit search, layout, edit effort)
 
-  var pending = nearest.first.outcomes(layout), seen = Set<List<Net>>()
+  var pending = route.outcomes(nearest.first, layout), seen = Set<List<Net>>()
   while pending.pop() is some(later) {
     if seen.has(later) or search.has_win(later, 0, edit effort) { continue }
     onward = widen(chart, edit search, later, edit effort) else panic("a win was found before")
-    pending.append(onward.first.outcomes(later))
+    pending.append(route.outcomes(onward.first, later))
     seen.add(later)
   }
 
