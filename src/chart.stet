@@ -4,12 +4,14 @@ import ./compass { Direction }
 import ./lane { Drops, Percent }
 import ./puzzle { Puzzle }
 import ./square { Square }
+import ./terrain { Terrain }
 import ./wind { Nets, Wind }
 
 // A net works from either side, so the other four points would only repeat these.
-const facings: [Direction; 4] = [:n, :ne, :w, :nw]
+pub const facing_count = 4
+const facings: [Direction; facing_count] = [:n, :ne, :w, :nw]
 
-type Facing = Int where 0 <= it < 4
+type Facing = Int where 0 <= it < facing_count
 
 // `spot` counts the squares row by row, and `facing` is a position in `facings`. So nets sort in
 // the order that hints prefer them.
@@ -26,7 +28,7 @@ pub fn Net.new(spot: Size, direction: Direction) -> Net {
 pub fn Net.direction(self) -> Direction { facings[@facing] }
 
 pub fn each_facing_at(spot: Size) -> List<Net> {
-  List.filled_by(facings.size, facing => Net { spot, facing })
+  List.filled_by(facing_count, facing => Net { spot, facing })
 }
 
 // The nets that would bring a cistern something in one wind, and the most that any one of them can.
@@ -37,7 +39,7 @@ pub type Current {
   drops: Drops,
   grips: List<Percent>,
   lanes: List<Size?>,
-  meets_low_spots_first: Bool,
+  follows_spot_order: Bool,
   pub readonly supplies: List<Supply>,
 }
 
@@ -66,13 +68,27 @@ pub fn Chart.new(puzzle: Puzzle) -> Chart {
   outlets = squares.map(square => outlet_at[square])
   Chart {
     width: terrain.width,
-    lane_count: 2 * (terrain.width + terrain.rows.size),
+    lane_count: lane_count(terrain),
     shares: puzzle.cisterns.map(cistern => Int(cistern.share)),
     currents: puzzle.winds.map(wind => Current.new(puzzle, wind, squares, outlets, nets)),
-    net_limit: min(puzzle.net_count, nets.size / facings.size),
+    net_limit: min(puzzle.net_count, nets.size / facing_count),
     outlets,
     nets,
   }
+}
+
+// A square's distance across the wind from a1 may be negative, but is always less than this in
+// size. Adding this makes it a position in a list that's twice as long.
+fn lane_offset(terrain: Terrain) -> Size { terrain.width + terrain.rows.size }
+
+fn lane_count(terrain: Terrain) -> Size { 2 * lane_offset(terrain) }
+
+fn lane_through(terrain: Terrain, from: Direction, square: Square) -> Size {
+  claim if terrain.has(square) { result < lane_count(terrain) }
+
+  // A step along the wind doesn't change this number, and a step across it does.
+  across = square.column * from.row_step - square.row * from.column_step
+  across + lane_offset(terrain)
 }
 
 fn Current.new(
@@ -83,17 +99,9 @@ fn Current.new(
   nets: [Net],
 ) -> Current {
   terrain = puzzle.terrain
-  from = wind.from
   grips = facings.map(facing => wind.angle(facing).grip)
-
-  // A step along the wind doesn't change this number, and a step across it does.
   lanes: List<Size?> = squares.map(square => {
-    across = square.column * from.row_step - square.row * from.column_step
-    if wind.wets(terrain.height(square)) {
-      across + terrain.width + terrain.rows.size
-    } else {
-      none
-    }
+    if wind.wets(terrain.height(square)) { lane_through(terrain, wind.from, square) } else { none }
   })
 
   var supplies = List.filled(puzzle.cisterns.size, Supply {})
@@ -105,8 +113,10 @@ fn Current.new(
     supplies[cistern].most = max(supplies[cistern].most, alone)
   }
 
-  meets_low_spots_first = (from.row_step, from.column_step) < (0, 0)
-  Current { drops: wind.drops, grips, lanes, meets_low_spots_first, supplies }
+  // Spots count up toward the south, and within a row toward the east. So the mist meets them in
+  // that order if it moves south at all, or else due east.
+  follows_spot_order = wind.from is :nw | :n | :ne | :w
+  Current { drops: wind.drops, grips, lanes, follows_spot_order, supplies }
 }
 
 pub fn Chart.spot_count(self) -> Size { @outlets.size }
@@ -136,7 +146,7 @@ pub fn Gauge.measure(edit self, chart: Chart, current: Current, layout: [Net]) {
   }
 
   for at in 0..layout.size {
-    net = layout[if current.meets_low_spots_first { at } else { layout.size - 1 - at }]
+    net = layout[if current.follows_spot_order { at } else { layout.size - 1 - at }]
     lane = current.lanes[net.spot] else continue
     caught = @mist[lane] * current.grips[net.facing] / 100
     @mist[lane] -= caught

@@ -2,7 +2,7 @@
 //
 // No net helps another. So a cistern that's short in some wind can only be filled by more of the
 // nets that supply it in that wind, and none of those brings more than it would alone.
-import ./chart { Chart, Gauge, Net }
+import ./chart { Chart, Gauge, Net, facing_count }
 import ./effort { Effort, TooBig }
 import ./puzzle { Puzzle }
 
@@ -16,9 +16,10 @@ pub type Search {
   // The nets that are up, in order.
   layout: List<Net> = [],
   is_taken: List<Bool>,
-  // The nets that have been tried in every way with those that are up, and a flag for each.
+  // The nets that have been tried in every way with those that are up.
   tried: List<Net> = [],
-  is_tried: List<[Bool; 4]>,
+  // The same nets, to look up by spot and then by facing.
+  is_tried: List<[Bool; facing_count]>,
   // For each cistern, the fewest more nets that could fill it.
   nets_needed: List<Int>,
 }
@@ -40,7 +41,7 @@ pub fn Search.new(chart: Chart, take shares: List<Int>) -> Search {
     chart,
     gauge: Gauge.new(chart),
     is_taken: List.filled(chart.spot_count(), false),
-    is_tried: List.filled(chart.spot_count(), [false; 4]),
+    is_tried: List.filled(chart.spot_count(), [false; facing_count]),
     nets_needed: List.filled(shares.size, 0),
     shares,
   }
