@@ -80,11 +80,7 @@ fn Game.obey(edit self, order: Command) -> List<Text> {
     :survey => survey.of(@board().puzzle).lines(@board().puzzle)
     :mountains => @mountain_list()
     :mountain(number) => @go_to(number)
-    :next => if @has_next() {
-      @go_to(@current + 2)
-    } else {
-      ["There's no mountain after this one."]
-    }
+    :next => @go_to_next()
     :rules => lines_of(rules)
     :help => lines_of(command.help)
     :quit => {
@@ -121,6 +117,12 @@ fn Game.go_to(edit self, number: Int) -> List<Text> {
   }
 
   @current = number - 1
+  @introduction()
+}
+
+fn Game.go_to_next(edit self) -> List<Text> {
+  if not @has_next() { return ["There's no mountain after this one."] }
+  @current += 1
   @introduction()
 }
 
