@@ -66,12 +66,21 @@ pub fn parse(line: Str, terrain: Terrain) -> Command {
     ["help" | "?"] => :help
     ["quit" | "exit"] => :quit
     [first, facing] if Square.parse(first) is some(square) => :hang(square, read_direction(facing))
-    [word] if Square.parse(word) is some(square) and terrain.has(square) => fail usage("{word} nw")
-    [word] if with_missing_space(word) is some(spaced) => fail usage(spaced)
-    [word] if Square.parse(word) is not none => fail BadCommand {
-      advice: "{word} isn't a command or a square on this map. Type help to list the commands.",
-    }
-    else => fail BadCommand { advice: "That isn't a command. Type help to list them." }
+    [word] => fail lone_word(word, terrain)
+    else => fail not_a_command()
+  }
+}
+
+// The advice for one word that's no command. The order matters, because any letters and digits read
+// as a square, even wind1. It's taken for one if it's on this map, and otherwise only if a space
+// wouldn't make it a command.
+fn lone_word(word: Str, terrain: Terrain) -> BadCommand {
+  square = Square.parse(word)
+  if square is some(place) and terrain.has(place) { return usage("{word} nw") }
+  if with_missing_space(word) is some(spaced) { return usage(spaced) }
+  if square is none { return not_a_command() }
+  BadCommand {
+    advice: "{word} isn't a command or a square on this map. Type help to list the commands.",
   }
 }
 
@@ -86,6 +95,10 @@ fn with_missing_space(word: Str) -> Text? {
 }
 
 fn usage(example: Str) -> BadCommand { BadCommand { advice: "Write it like this: {example}" } }
+
+fn not_a_command() -> BadCommand {
+  BadCommand { advice: "That isn't a command. Type help to list them." }
+}
 
 fn read_square(word: Str) -> Square {
   Square.parse(word) else fail BadCommand { advice: "{word} isn't a square, such as c2." }
