@@ -1,5 +1,5 @@
 // What follows from the claims of `Wind.blow`. Most of these name a harm that must never happen, so
-// they'd notice a slip in the rules that those claims share with the code.
+// they'd notice a mistake that was made in both the code and wind_rules.stet.
 part of wind
 
 pub proof fn no_drop_goes_missing(wind: Wind, terrain: Terrain, nets: Nets) {

@@ -57,6 +57,7 @@ proof fn full_mist_without_nets_in_front(wind: Wind, terrain: Terrain, nets: Net
   }
 }
 
+// So `nets_in_front` looks at every square upwind of the victim, and at no other.
 proof fn line_is_upwind(wind: Wind, terrain: Terrain, squares: [Square], other: Square) {
   require terrain.is_line(squares, wind.from)
   claim squares[1..].has(other) == (wind.is_upwind(other, squares[0]) and terrain.has(other))
