@@ -1,14 +1,17 @@
 # Nets in the Mist
 
-A placement puzzle for the terminal. Hang a few fog nets on a dry mountain, so that every cistern
-gets its share in every wind. Each net thins the mist for those behind it. There are seven mountains.
+Nets in the Mist is a placement puzzle that you play in a terminal. A village on a dry mountain gets
+its water from mesh nets, which catch drops from the passing mist. You have a few nets, and you choose
+where each one stands and which way it faces. You win when every cistern gets its share in every wind.
+That's hard because each net thins the mist for those behind it. The game comes with seven mountains,
+and you can write your own.
 
-    stet build
-    tmp/main
+## How to play
+Build the game with `stet build`, start it with `tmp/main`, and type one command on each line. The
+next two examples pipe their commands in and keep the last lines, so you can run them as they're shown.
+The first hangs two nets on mountain 1, at b2 and d2, both facing west:
 
-Type `b2 w` to hang a net at b2 facing west, and then `d2 w`. The game answers with the map, the
-yield in each wind, and who is to blame:
-
+    $ printf 'b2 w\nd2 w\n' | tmp/main | tail -n 23
     Heights and nets     Where water runs
        a  b  c  d  e        a  b  c  d  e
     1  3  5  6  5  3     1  ·  ·← ·→ ·→ ·
@@ -32,9 +35,30 @@ yield in each wind, and who is to blame:
     ! Goats goes short in wind 1.
     All your nets are up. Try moving or turning one.
 
-`move d2 d3` wins, and `next` goes on. `wind 1` follows one wind across the map, `hint` gives a
-nudge, `survey` says how few nets will do, `rules` explains the symbols, and `help` lists the other
-commands.
+The left map has each square's height. A capital letter is a cistern, and `|` is a net seen from above.
+On the right map, an arrow shows which way water leaves a square, and a small letter shows which
+cistern it reaches. A dot means that it reaches none.
+
+The table has a column for each wind. Here d2 stands behind b2, so it catches 24 drops instead of 60,
+and the Goats go short. Moving it out of b2's lane wins:
+
+    $ printf 'b2 w\nd2 w\nmove d2 d3\n' | tmp/main | tail -n 3
+    Every cistern gets its share in every wind. The village drinks!
+    Type next for the next mountain.
+
+| Command | What it does |
+|-|-|
+| `c2 nw` or `hang c2 nw` | Hangs a net at c2 facing north-west, or turns the one that's there. |
+| `move c2 d3` | Moves a net. With a direction after it, it turns the net too. |
+| `remove c2`, `clear` | Takes down one net, or all of them. |
+| `undo` | Takes back your last change. |
+| `look` | Shows the maps and the table again. |
+| `wind 1` | Follows one wind's mist across the mountain. |
+| `hint` | Gives a step toward a layout that wins. |
+| `survey` | Says how few nets can win, and in how many ways. |
+| `mountains`, `mountain 3`, `next` | Lists the mountains, goes to one, or goes to the next. |
+| `rules`, `help` | Explains the rules and the symbols, or lists the commands. |
+| `quit` | Leaves the game. |
 
 ## The rules
 - Mist crosses the map in straight lanes, one square wide, from one of eight compass points. A wind
@@ -135,87 +159,98 @@ soaking away. It counts as any other water does. The pipe is buried, so it may b
 lies along its way doesn't matter. Several may go to one cistern. A net may stand on a pipe's square,
 and a pipe does nothing to the mist. The game's seven mountains have none, and a player can't lay one.
 
-The water map shows that square as the cistern's small letter and `=`, as in `g=`. In `wind 1`, a route
-ends there:
+The water map shows that square as the cistern's small letter and `=`, as in `g=`. In `wind 1`, the
+water's course ends there:
 
-    b2 meets 100 drops head-on, and catches 60: b2 > c2, piped to Goats.
+    c2 meets 100 drops head-on, and catches 60: c2, piped to Goats.
 
 Water never runs uphill, so the cistern has to be no higher than the pipe's square. A pipe is also a
 mistake if it's off the map, on a cistern or on another pipe's square, or if no cistern's name is
 spelled exactly so.
 
 ## What's proved
-These hold on a map of any size, for every wind and layout.
-- A wind crosses each square once, and brings its drops in at each square of the upwind edge. The
-  drops caught plus the drops that drift away equal the drops that came in.
-- Each net catches just what the rules above say, from its height, its facing and the nets upwind.
-  One that stands above or below the mist catches nothing.
-- Water only steps to the lowest square beside it, with ties as above, and only if that's lower. It
-  stops at the first cistern or pipe, or where it can't go down. No cistern is filled from ground
-  below it. For pipes, that rests on a check of their heights each time that a mountain is read.
-- Water that meets a pipe goes to that pipe's cistern and no other, and is counted there once.
-- If a file's pipes are accepted, checking them has lost none and added none, and each goes to the
-  cistern that it names. Which pipes are refused is only tested.
-- For the water map, each square is given the cistern that its water reaches.
+`stet prove` shows that these hold on a map of any size, for every wind and layout.
+
+### The game's three rules
+1. In every wind, the drops caught plus the drops that drift away equal the drops that came in.
+2. Water never runs uphill. Each of its steps goes down, and no cistern is filled from ground below it.
+   For a pipe, that rests on a check of its height, which runs each time that a mountain is read.
+3. A layout is judged to win exactly when every cistern gets its share in every wind. A layout with no
+   nets never wins.
+
+### Mist and water
+- A wind brings its drops in at each square of the upwind edge, and crosses each square once.
+- Each net catches just what the rules say, from its height, its facing and the nets upwind. Nothing
+  is caught without a net, or by one that stands above or below the mist.
+- No net helps another, or changes a catch upwind or in another lane.
+- Water steps to the lowest square beside it, with ties as the rules say. It stops at the first cistern
+  or pipe, or where it can't go down. A pipe takes it to that pipe's cistern and no other.
 - Each cistern holds exactly the catches of the nets that drain to it, and the rest soaks away.
-- A layout is judged to win exactly when those catches give every cistern its share in every wind.
-  One with no nets never wins.
-- No net helps another, or changes anything upwind or in another lane.
+- The cistern that's worked out for each square of the water map is the one that its water reaches.
+
+### Blame
+- A net counts as robbed just when it catches less than it would alone. It then has one loss, and that
+  loss plus its catch is what it would catch alone.
 - For `wind N`, a net is blamed, once, whenever taking it down would give another net more, and for
-  just the drops that the other would gain.
-- A net counts as robbed, and so gets a star, just when it catches less than it would alone. If no
-  one net is to blame, the nets in front of it are blamed together, once, for all that it has lost.
-  Those are the ones upwind that would catch a drop alone, and there's always at least one.
-- A net that would catch nothing alone in a wind is never blamed in it, by itself or with others.
-- Under the table, each robbed net has one loss, and no other net has any. That loss plus the net's
-  catch is what it would catch alone.
-- A net is judged to be starved just when its cistern goes short and one of the robbers doesn't
-  drain to it. If it goes short and they all do, they're judged to share it.
+  just the drops that the other would gain. If no one net is to blame for a loss, the nets in front are
+  blamed together, once, for all of it.
+- The nets in front are those upwind that would catch a drop alone, and a robbed net always has one. A
+  net that would catch nothing alone is never blamed, by itself or with others.
+- A net is judged to be starved just when its cistern goes short and one of the robbers doesn't drain
+  to it. If it goes short and they all do, they're judged to share it.
+
+### Hanging nets
 - There are never more nets than were given, and none is off the map or on a cistern.
 - A net can be hung whenever the ground is open and one is left, turned or taken down wherever one
-  stands, and moved to any open ground that has no other net. It ends up where it was asked to, and
-  a moved net keeps its facing unless it's given another. No other net changes, and nor does the
-  mountain. A change that's refused leaves the layout as it was.
-- `survey` and `hint` change nothing: not your nets, your undo or which mountains are won.
+  stands, and moved to any open ground that has no other net.
+- The net ends up where it was asked to, and a moved net keeps its facing unless it's given another. No
+  other net changes, and nor does the mountain. A change that's refused leaves the layout as it was.
+
+### Surveys and hints
+- Neither `survey` nor `hint` changes your nets, your undo or which mountains are won.
 - When a hint counts the changes, its step leads toward the layout that it aims for. It only disturbs
   a net that's out of place, only moves or hangs one on a free square where that layout has a net, and
-  only hangs one if that layout has more nets than yours. Finding that layout and counting the changes
-  are only tested.
+  only hangs one if that layout has more nets than yours.
 - A hint toward a file's answer is the same in whatever order your nets were hung. It only moves or
-  takes down the first net, by rows, that's on none of the answer's squares. That these hints lead to
-  a win is only tested.
+  takes down the first net, by rows, that's on none of the answer's squares.
 
-The proofs don't rule out a crash. They also leave out these parts, which are only tested:
-- reading a file, and putting the mountain together from it, pipes included
-- reading a command, passing it on to the rules for nets, keeping the new layout, and undo
-- turning the answers into the maps, words and names of squares that you see
-- which way each compass point leads, and looking up a square's height, both of which the proofs take
-  from the code
+## What's only tested
+The proofs don't rule out a crash, and they don't cover what follows. `stet test --scripts` runs these
+tests. Many of them compare the game with a slow model of its rules, which shares no code with it.
 
-## What's only tested or checked
-- Each cistern's yield, each robbery and the verdict are compared with a slow model on 4,000 random
-  mountains, and on 4,000 more with up to three pipes. That model shares no code with the game.
-- Typed changes, undo and which mountains count as won are compared with a plain model, over 2,000
-  random commands.
-- Reading files and commands, hints and all that's printed are tested by example and with generated
-  input. The water map, the cisterns' rows, the stars and both views' lines of blame are read off the
-  screen and compared with the slow model. That covers the words that a line uses, the order of its
-  robbers, and the order of the lines under the table, none of which is proved.
+### What the proofs take from the code
+The proofs trust which way each compass point leads, and how a square's height is looked up. So each
+cistern's yield, each robbery and the verdict are also compared with the slow model on 4,000 random
+mountains, and on 4,000 more with up to three pipes.
+
+### Files, commands and the screen
+- Reading a file and putting its mountain together are tested by example and with generated input,
+  as is which files and pipes are refused. The one proved part is that checking a file's pipes loses
+  none and adds none, and sends each to the cistern that it names.
+- Reading a command, passing it on to the rules for nets, keeping the new layout, undo and which
+  mountains count as won are compared with a plain model, over 2,000 random commands.
 - The advice for a lone word such as `z9` or `wind1` is tested on maps of several sizes, and then
   followed, to see that it names no square that's off the map.
-- That `survey` and `hint` are exact is tested, and isn't proved. On hundreds of tiny mountains,
-  surveys are compared with judging every layout by the slow model, and on 240, hints with trying every
-  sequence of changes. Half of each are given pipes. On the game's seven, the wins that are found are
-  compared with a second search.
+- Nothing is proved of the maps, words and names of squares that you see. The water map, the cisterns'
+  rows, the stars and both views' lines of blame are read off the screen and compared with the slow
+  model. That covers a line's words, the order of its robbers, and the order of the lines under the table.
+
+### Finding wins
+- That `survey` and `hint` are exact is only tested, which includes finding the nearest win and
+  counting the changes to it. On hundreds of tiny mountains, surveys are compared with judging every
+  layout by the slow model. On 240, hints are compared with trying every sequence of changes. Half of
+  each are given pipes. On the game's seven, the wins that are found are compared with a second search.
 - That the hints win within 2N is tested on all seven mountains, and on tiny ones with every facing
   and only just enough work allowed for the first hint.
 - That the order of hanging changes neither a counted hint, nor whether `hint` gives up, is tested on
   60 tiny mountains, with varying amounts of work allowed.
-- Scripts play mountains of 250,000 squares, one with nearly as many pipes, and a lane of 400 nets,
-  against a time limit. Another asks for surveys and hints where they're slowest. Its limit is 20
-  seconds, and the five were measured by hand.
-- A mountain's answer is checked to win each time that its file is read, and the tests win all seven
-  by following the hints toward it.
-- A test finds every winning layout of mountains 1, 4 and 7. None of mountain 1's has a robbery, all
-  of mountain 4's do, and mountain 7 has just one. That search skips layouts that can't win, and is
-  compared with trying them all on 40 tiny maps.
+- A mountain's answer is checked to win each time that its file is read. That the hints toward it lead
+  to a win is tested on all seven mountains.
+- The second search finds every winning layout of mountains 1, 4 and 7. None of mountain 1's has a
+  robbery, all of mountain 4's do, and mountain 7 has just one. That search skips layouts that can't
+  win, and is compared with trying them all on 40 tiny maps.
+
+### Speed
+Scripts play mountains of 250,000 squares, one with nearly as many pipes, and a lane of 400 nets,
+against a time limit. Another asks for surveys and hints where they're slowest. It allows each 20
+seconds, and the promised five seconds were measured by hand.
